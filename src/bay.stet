@@ -10,19 +10,51 @@ pub data Container { name: Text, batch: Batch }
 // The container on the ground comes first.
 pub type Stack = List<Container>
 
+pub data Spot { stack: Size, tier: Size }
+
 pub type Bay { pub readonly height: Height, pub readonly stacks: List<Stack> }
   // No stack exceeds the height limit.
   claim every stack in @stacks { stack.size <= @height }
+  // Every container can be dug out, whenever its truck comes.
+  claim every stack in @stacks {
+    every tier in 0..stack.size { exact_slack(@height, @stacks, stack[tier].batch, tier) >= 0 }
+  }
 
 // Why some stacks don't make a bay.
-pub type Flaw = too_tall(stack: Size)
+pub type Flaw = too_tall(stack: Size) | trapped(Container)
 
-pub fn Bay.new(height: Height, take stacks: List<Stack>) -> Bay {
-  claim fails == (old stacks).any(stack => stack.size > height)
-  claim if succeeds { result.height == height and result.stacks == old stacks }
+pub fn Bay.new(height: Height, stacks: [Stack]) -> Bay {
+  claim if succeeds { result.height == height and result.stacks == stacks }
 
   if stacks.find_where(stack => stack.size > height) is some(at) { fail Flaw.too_tall(at) }
+  for stack in stacks {
+    for tier, container in stack {
+      if slack(height, stacks, container.batch, tier) < 0 { fail Flaw.trapped(container) }
+    }
+  }
+
   Bay { height, stacks }
+}
+
+// To dig a container out is to empty every slot above it, so the bay needs that many free slots.
+// This is how many there are to spare if its truck is the first of its batch, which is the worst
+// case. It doesn't depend on how the crane works, since a box that's set down always has enough.
+fn slack(height: Height, stacks: [Stack], batch: Batch, tier: Size) -> i128 {
+  claim result == exact_slack(height, stacks, batch, tier)
+
+  free_now = stacks.sum(stack => i128(height) - stack.size)
+  freed_earlier = stacks.sum(stack => stack.count(other => other.batch < batch))
+  free_now + freed_earlier - (i128(height) - 1 - tier)
+}
+
+spec fn exact_slack(height: Int, stacks: [Stack], batch: Int, tier: Int) -> Int {
+  free_slots(height, stacks) + leaving_before(stacks, batch) - (height - 1 - tier)
+}
+
+spec fn free_slots(height: Int, stacks: [Stack]) -> Int { stacks.sum(stack => height - stack.size) }
+
+spec fn leaving_before(stacks: [Stack], batch: Int) -> Int {
+  stacks.sum(stack => stack.count(other => other.batch < batch))
 }
 
 // The number of containers.
@@ -34,6 +66,80 @@ pub fn Bay.has_room_on(self, stack: Int) -> Bool {
 
 pub fn Bay.has_box_on(self, stack: Int) -> Bool {
   0 <= stack < @stacks.size and @stacks[stack].size > 0
+}
+
+// The containers that the next truck may come for, which are those of the earliest batch.
+pub fn Bay.due(self) -> List<Spot> {
+  claim every spot in result { @is_due(spot) }
+
+  var spots = List<Spot>()
+  for at, stack in @stacks {
+    for tier in 0..stack.size {
+      spot = Spot { stack: at, tier }
+      if @is_due(spot) { spots.push(spot) }
+    }
+  }
+
+  spots
+}
+
+pub fn Bay.is_due(self, spot: Spot) -> Bool {
+  spot.stack < @stacks.size
+    and spot.tier < @stacks[spot.stack].size
+    and @stacks.all(stack => stack.all(other => other.batch >= @at(spot).batch))
+}
+
+pub fn Bay.at(self, spot: Spot) -> read Container { @stacks[spot.stack][spot.tier] }
+
+pub fn Bay.boxes_above(self, spot: Spot) -> Int { @stacks[spot.stack].size - 1 - spot.tier }
+
+// The stacks that can take the box from the top of the spot's stack.
+pub fn Bay.places_aside(self, spot: Spot) -> List<Size> {
+  proved require @is_due(spot) and @boxes_above(spot) > 0
+
+  // The crane is never stuck.
+  claim result.size > 0
+  claim every to in result { to != spot.stack and @has_room_on(to) }
+
+  // The spot's slack counts more free slots than its own stack has, so another stack has one.
+  prove leaving_before(@stacks, @at(spot).batch) == 0
+  prove free_slots(@height, @stacks) > @height - @stacks[spot.stack].size
+  prove any to in 0..@stacks.size { to != spot.stack and @has_room_on(to) } by {
+    sum_without(@stacks, spot.stack, stack => @height - stack.size)
+  }
+
+  var places = List<Size>()
+  for to in 0..@stacks.size {
+    invariant places.size > 0 or every at in 0..to { at == spot.stack or not @has_room_on(at) }
+
+    if to != spot.stack and @has_room_on(to) { places.push(to) }
+  }
+
+  places
+}
+
+// The container that an arrival would trap by using up a free slot, on whichever stack it's put.
+// One that leaves before the container gives the slot back in time.
+pub fn Bay.trapped_by(self, arrival: Batch) -> Container? {
+  claim (result is none) == @can_spare_slot(arrival)
+
+  for stack in @stacks {
+    for tier, container in stack {
+      if container.batch <= arrival and slack(@height, @stacks, container.batch, tier) == 0 {
+        return container
+      }
+    }
+  }
+
+  none
+}
+
+pub spec fn Bay.can_spare_slot(self, arrival: Batch) -> Bool {
+  every stack in @stacks {
+    every tier in 0..stack.size {
+      stack[tier].batch > arrival or exact_slack(@height, @stacks, stack[tier].batch, tier) > 0
+    }
+  }
 }
 
 // How many times the container appears in the stacks.
@@ -77,7 +183,7 @@ pub fn Bay.hand_over(edit self, from: Size) -> Container {
 
 // Puts an arrival on top of a stack.
 pub fn Bay.receive(edit self, arrival: Container, to: Size) {
-  proved require @has_room_on(to)
+  proved require @has_room_on(to) and @can_spare_slot(arrival.batch)
   claim @height == old @height and @stacks.size == old @stacks.size
   claim @stacks[to] == (old @stacks)[to] + [arrival]
   claim every at in 0..@stacks.size {
