@@ -1,0 +1,69 @@
+// Reads the planner's description of a bay:
+//
+//   height 3        # the height limit
+//   stack A:1 B:2   # NAME:BATCH, from the ground up
+//   stack           # an empty stack
+import ./bay { Batch, Bay, Container, Height, Stack }
+
+const max_containers = 10  // This limit comes from the spec.
+
+pub table Mistake | message: Str {
+  unknown_line    | "expected a line that begins with `height` or `stack`"
+  bad_height      | "expected `height N`, where N is a whole number from 1 up"
+  second_height   | "the height limit was already given"
+  bad_container   | "expected each container as NAME:BATCH, where BATCH is a whole number from 1 up"
+  repeated_name   | "two containers have the same name"
+  too_many        | "a bay can have at most {max_containers} containers"
+}
+
+pub type ParseError = at_line(number: Int, Mistake) | no_height | no_stacks
+
+// Also fails with the bay's Flaw, if the text is well formed but the stacks aren't workable.
+pub fn parse(text: Str) -> Bay {
+  var draft = Draft {}
+  for index, line in text.trim_prefix("\u{feff}").lines() {
+    (content, _) = line.cut('#')
+    draft.add(content.words().list()) catch mistake { fail ParseError.at_line(index + 1, mistake) }
+  }
+
+  height = draft.height else fail ParseError.no_height
+  if draft.stacks.is_empty() { fail ParseError.no_stacks }
+  Bay.new(height, draft.stacks)
+}
+
+type Draft { height: Height? = none, stacks: List<Stack> = [], names: Set<Text> = Set() }
+
+fn Draft.add(edit self, words: [Str]) {
+  match words {
+    [] => {}
+    ["height", ..] => @set_height(words[1..])
+    ["stack", ..] => @add_stack(words[1..])
+    else => fail Mistake.unknown_line
+  }
+}
+
+fn Draft.set_height(edit self, words: [Str]) {
+  if @height is not none { fail Mistake.second_height }
+  [word] = words else fail Mistake.bad_height
+  number = word.to_int() else fail Mistake.bad_height
+  @height = Height.of(number) else fail Mistake.bad_height
+}
+
+fn Draft.add_stack(edit self, words: [Str]) {
+  var stack = List<Container>()
+  for word in words {
+    container = parse_container(word) else fail Mistake.bad_container
+    if @names.has(container.name) { fail Mistake.repeated_name }
+    if @names.size == max_containers { fail Mistake.too_many }
+    @names.add(container.name)
+    stack.push(container)
+  }
+
+  @stacks.push(stack)
+}
+
+fn parse_container(word: Str) -> Container? {
+  (name, batch) = word.cut(':')
+  if name.is_empty() or name.char_list().any(char => char.is_unsafe_to_print()) { return none }
+  Container { name, batch: try Batch.of(try (try batch).to_int()) }
+}

@@ -1,0 +1,35 @@
+test "comments, blank lines and Windows line endings are ignored" {
+  bay = parse("\u{feff}# Track 4\r\n\r\nstack A:1\tЖ-7:20 # two\r\n  stack\r\nheight 3")
+  expect bay.height == 3
+  expect bay.stacks
+    == [[Container { name: "A", batch: 1 }, Container { name: "Ж-7", batch: 20 }], []]
+}
+
+test "a bad container is refused" {
+  word = each("A", "A:", ":1", "A:0", "A:-1", "A:1.5", "A:1:2", "A:9223372036854775808", "\u{1b}:1")
+  expect parse("height 2\nstack {word}") fails :at_line(2, :bad_container)
+}
+
+test "a bad height is refused" {
+  expect parse("height {each("", "0", "-1", "x", "2 3")}") fails :at_line(1, :bad_height)
+}
+
+test "ten containers are allowed, and eleven aren't" {
+  ten = "height 9\nstack A:1 B:1 C:1 D:1 E:1\nstack F:1 G:1 H:1 I:1 J:1\n"
+  expect parse(ten).size() == 10
+  expect parse(ten + "stack K:1") fails :at_line(4, :too_many)
+}
+
+expect parse("") fails :no_height
+expect parse("height 2") fails :no_stacks
+expect parse("height 2\nheight 2") fails :at_line(2, :second_height)
+expect parse("height 2\n\nstak A:1") fails :at_line(3, :unknown_line)
+expect parse("height 2\nstack A:1\nstack A:2") fails :at_line(3, :repeated_name)
+expect parse("height 1\nstack\nstack A:1 B:1") fails :too_tall(1)
+
+test "damaged text is read or refused, without a panic" (position: u8, byte: u8?) {
+  var text = copy "height 3 # limit\nstack A:1 B:22\nstack\n".bytes
+  at = Int(position) % text.size
+  if byte is some(new) { text[at] = new } else { text.truncate(at) }
+  _ = parse(text.utf8_lossy()) catch _ { return }
+}

@@ -1,0 +1,44 @@
+// These tests run the real main on a simulated machine.
+import server/scenarios { CommandResult, run_command }
+
+const small_bay = "height 3\nstack A:1 B:2 C:1\nstack D:1 E:3\nstack F:2\n"
+
+fn with_tool(scene: fn()) {
+  scenarios.run(main, autostart: false, files: [("bay", small_bay)], scene)
+}
+
+fn refusal(message: Str) -> CommandResult {
+  CommandResult { exit_code: 1, stderr: "dig: {message}\n" }
+}
+
+test "the bay is drawn, from a file or from standard input" with scenarios {
+  drawing = """
+    Bay of 6 containers, height limit 3
+
+    tier 3  C:1  .    .
+    tier 2  B:2  E:3  .
+    tier 1  A:1  D:1  F:2
+    stack   1    2    3
+
+    """
+  with_tool(() => {
+    expect run_command("bay").stdout.starts_with(drawing)
+    expect run_command("", input: small_bay) == run_command("bay")
+  })
+}
+
+test "a bad bay is refused with its reason" with scenarios {
+  with_tool(() => {
+    expect run_command("", input: "height 2\nstack A:1\nstack A:2")
+      == refusal("line 3: two containers have the same name")
+    expect run_command("", input: "stack")
+      == refusal("the bay needs a height limit, such as `height 4`")
+    expect run_command("", input: "height 1\nstack A:1 B:1")
+      == refusal("stack 1 is above the height limit")
+    expect run_command("", input: "height 2\nstack A:1 B:1") == refusal(
+      "the bay is too full: if A is called first in batch 1, there's no room for the boxes above it"
+    )
+    expect run_command("x")
+      == CommandResult { exit_code: 2, stderr: "dig: \"x\": no such file or folder\n" }
+  })
+}
