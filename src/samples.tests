@@ -1,0 +1,54 @@
+// Bays for the tests to try.
+import random
+import ./bay { Batch, Bay, Container }
+import ./model { Layout }
+
+// Names each container by the model's number for it.
+pub fn bay_of(height: Int, layout: Layout) -> Bay {
+  var stacks = List<List<Container>>(), first = 0
+  for stack in layout {
+    stacks.push(List.filled_by(stack.size, tier => Container {
+      name: "{first + tier}",
+      batch: stack[tier],
+    }))
+
+    first += stack.size
+  }
+
+  Bay.new(height, stacks)
+}
+
+// Every way to fill some stacks with up to `most` containers of batches 1 to 3.
+pub fn all_layouts(height: Int, stacks: Int, most: Int) -> List<Layout> {
+  var layouts: List<Layout> = [List.filled(stacks, List<Int>())]
+  var seen = Set.of(layouts), next = 0
+  while next < layouts.size {
+    layout = layouts[next]
+    next += 1
+    if layout.flatten().size == most { continue }
+    for at in 0..stacks {
+      for batch in 1..=3 {
+        var grown = layout
+        grown[at].push(batch)
+        if grown[at].size <= height and seen.add(grown) { layouts.push(grown) }
+      }
+    }
+  }
+
+  layouts
+}
+
+// A height limit and a layout of `size` containers. It may be too full to dig in.
+pub fn random_layout(seed: u64, size: Int) -> (Int, Layout) {
+  var rng = random.new(seed)
+  stacks = 2 + rng.below(3)
+  height = size.ceil_div(stacks) + rng.below(4)
+  batches = size / 3 + 1 + rng.below(size)
+  var layout = List.filled(stacks, List<Int>())
+  while layout.flatten().size < size {
+    edit stack = layout[rng.below(stacks)]
+    if stack.size < height { stack.push(1 + rng.below(batches)) }
+  }
+
+  (height, layout)
+}

@@ -1,0 +1,35 @@
+import ./model { Layout }
+import ./samples { bay_of }
+
+// None if the bay is refused.
+fn counts(height: Int, layout: Layout) -> List<Int>? {
+  bay = bay_of(height, layout) catch _ { return none }
+  var search = Search.new()
+  search.odds(bay).counts
+}
+
+expect counts(3, [[], []]) == [1]
+expect counts(3, [[3, 2, 1]]) == [1]
+expect counts(2, [[1, 2], []]) == [0, 1]
+expect counts(2, [[1, 1], []]) == [1, 1]
+
+// The height limit keeps the 3 off the 4, so it has to go on the 2 and be moved again.
+expect counts(3, [[1, 3], [2], [5, 4]]) == [0, 1]
+expect counts(2, [[1, 3], [2], [5, 4]]) == [0, 0, 1]
+
+// The 2 has to go on one of the others in its batch, which leaves before it half of the time. A
+// plan that knew the order would only move it again in the third of orders where it leaves last.
+expect counts(2, [[1, 2], [2], [2]]) == [0, 3, 3]
+
+test "every small bay has the model's odds, and is refused only if it can get stuck" {
+  (height, stacks) = each((5, 1), (2, 2), (3, 2), (4, 2), (5, 2), (1, 3), (2, 3), (3, 3), (2, 4))
+  for layout in samples.all_layouts(height, stacks, 5) {
+    expect (layout, counts(height, layout)) == (layout, model.best_counts(height, layout))
+  }
+}
+
+test "larger bays have the model's odds" (seed: u64) {
+  (height, layout) = samples.random_layout(seed, 6 + Int(seed % 3))
+  expect (height, layout, counts(height, layout))
+    == (height, layout, model.best_counts(height, layout))
+}
