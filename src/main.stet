@@ -7,6 +7,7 @@ import system
 import ./bay { Flaw }
 import ./bay_file { ParseError }
 import ./report
+import ./search { Search }
 
 // Works out the extra crane lifts that a bay of containers will need.
 data Options {
@@ -15,7 +16,11 @@ data Options {
 
 Options is cli.Cli { file as "FILE" }
 
-fn answer(text: Str) -> Text { report.drawing(bay_file.parse(text)) }
+fn answer(text: Str) -> Text {
+  bay = bay_file.parse(text)
+  var search = Search.new()
+  report.drawing(bay) + "\n" + report.odds_table(search.odds(bay))
+}
 
 fn refuse(message: Str) -> u8 { io.report(1, "dig: {system.unquoted_line(message)}") }
 

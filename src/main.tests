@@ -11,8 +11,8 @@ fn refusal(message: Str) -> CommandResult {
   CommandResult { exit_code: 1, stderr: "dig: {message}\n" }
 }
 
-test "the bay is drawn, from a file or from standard input" with scenarios {
-  drawing = """
+test "the bay and its odds are printed, from a file or from standard input" with scenarios {
+  expected = """
     Bay of 6 containers, height limit 3
 
     tier 3  C:1  .    .
@@ -20,9 +20,17 @@ test "the bay is drawn, from a file or from standard input" with scenarios {
     tier 1  A:1  D:1  F:2
     stack   1    2    3
 
+    Expected extra lifts: 41/12 (3.417), over 12 pickup orders
+
+    extra lifts  odds  percent
+              2  1/12    8.33%  ####
+              3   1/2   50.00%  ####################
+              4   1/3   33.33%  ##############
+              5  1/12    8.33%  ####
+
     """
   with_tool(() => {
-    expect run_command("bay").stdout.starts_with(drawing)
+    expect run_command("bay").stdout.starts_with(expected)
     expect run_command("", input: small_bay) == run_command("bay")
   })
 }

@@ -2,6 +2,12 @@
 import unicode
 import ./bay { Bay, Container, Flaw }
 import ./bay_file { ParseError }
+import ./odds { Odds }
+
+const bar_width = 40  // For a certainty.
+
+type Lifts = Decimal(3)
+type Percent = Decimal(2)
 
 // The bay as seen from the side.
 pub fn drawing(bay: Bay) -> Text {
@@ -18,6 +24,50 @@ pub fn drawing(bay: Bay) -> Text {
 }
 
 fn label(container: Container) -> Text { "{container.name}:{container.batch}" }
+
+pub fn odds_table(odds: Odds) -> Text {
+  orders = odds.orders()
+  var rows: List<List<Text>> = [["extra lifts", "odds", "percent"]]
+  for lifts, count in odds.counts {
+    if count == 0 { continue }
+    bar = "#".repeat((bar_width * count).ceil_div(orders))
+    rows.push(["{lifts}", Fraction.of(count, orders).text(), percent(count, orders), bar])
+  }
+
+  "Expected extra lifts: {expected(odds)}, "
+    + "over {orders.with_noun("pickup order", "pickup orders")}\n\n"
+    + unicode.format_table(rows, [:right, :right, :right])
+}
+
+fn expected(odds: Odds) -> Text {
+  mean = Fraction.of(odds.total_lifts(), odds.orders())
+  if mean.denominator == 1 { return mean.text() }
+  rounded = Lifts.from_ratio(mean.numerator, mean.denominator, :half_up) else panic("it's small")
+  "{mean.text()} ({rounded.text()})"
+}
+
+// Never rounds a chance to 0% or 100%, which would read as a promise.
+fn percent(count: Int, orders: Int) -> Text {
+  rounded = Percent.from_ratio(100 * count, orders, :half_up) else panic("it's at most 100")
+  if rounded == 0 and count > 0 { return "<0.01%" }
+  if rounded == 100 and count < orders { return ">99.99%" }
+  "{rounded.text()}%"
+}
+
+type Fraction { numerator: Int, denominator: Int }
+
+// In lowest terms.
+fn Fraction.of(numerator: Int, denominator: Int) -> Fraction {
+  require numerator >= 0, denominator > 0
+  claim result.denominator > 0 and result.numerator * denominator == numerator * result.denominator
+
+  common = numerator.gcd(denominator)
+  Fraction { numerator: numerator / common, denominator: denominator / common }
+}
+
+fn Fraction.text(self) -> Text {
+  if @denominator == 1 { "{@numerator}" } else { "{@numerator}/{@denominator}" }
+}
 
 pub fn parse_error(error: ParseError) -> Text {
   match error {
