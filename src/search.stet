@@ -1,7 +1,8 @@
 // Finds the odds under the best advice. The search alternates between chance, which sends any truck
 // of the earliest batch, and choice, which sets aside the boxes above that truck's container. A
 // choice is made before the next truck is drawn, so it can't depend on it.
-import ./bay { Batch, Bay, Spot }
+import ./bay { Batch, Bay, Spot, Stack }
+import ./bound { parts_per_lift }
 import ./odds { Odds }
 
 // Remembers the bays that it has solved.
@@ -11,7 +12,7 @@ pub type Search { solved: Map<Shape, Odds> }
 type Shape { height: Int, stacks: List<List<Batch>> }
 
 fn Shape.of(bay: Bay) -> Shape {
-  var stacks = bay.stacks.map(stack => stack.map(container => container.batch))
+  var stacks = bay.stacks.map(batches)
   stacks.sort()
   Shape { height: bay.height, stacks }
 }
@@ -21,6 +22,7 @@ pub fn Search.new() -> Search { Search { solved: Map() } }
 // The odds of emptying the bay, before the next truck is known.
 pub fn Search.odds(edit self, bay: Bay) -> Odds {
   if bay.size() == 0 { return Odds.of_empty_bay() }
+  if without_spare_stacks(bay) is some(narrower) { return @odds(narrower) }
   shape = Shape.of(bay)
   if @solved.get(shape) is some(known) { return known }
 
@@ -28,6 +30,15 @@ pub fn Search.odds(edit self, bay: Bay) -> Odds {
   for spot in bay.due() { odds.add(@dig(bay, spot)) }
   @solved[shape] = odds
   odds
+}
+
+// With an empty stack for every container, more of them can't help, and would only slow the search.
+// Returns none if there's none to spare.
+fn without_spare_stacks(bay: Bay) -> Bay? {
+  if bay.stacks.count(stack => stack.is_empty()) <= bay.size() { return none }
+  var stacks = bay.stacks.filter(stack => not stack.is_empty())
+  stacks.grow_by(bay.size(), [])
+  Bay.new(bay.height, stacks) catch _ { panic("the empty stacks can take any box") }
 }
 
 // The odds of emptying the bay, now that a truck has come for the container at `spot`.
@@ -39,13 +50,48 @@ fn Search.dig(edit self, take bay: Bay, spot: Spot) -> Odds {
     return @odds(bay)
   }
 
+  least = bound.least_lifts(bay, spot)
   var best: Odds? = none
-  for to in bay.places_aside(spot) {
+  for place in promising_places(bay, spot) {
+    if best is some(leader) {
+      // Plans that meet `least` all move the same boxes once each, so they have the same odds. Any
+      // other tie has to be searched, since it may have a milder worst case.
+      parts = leader.total_lifts() * parts_per_lift
+      if parts == least * leader.orders() { break }
+      if parts < (least + place.chance_of_move) * leader.orders() { continue }
+    }
+
     var next = bay
-    next.shift(spot.stack, to)
+    next.shift(spot.stack, place.stack)
     odds = @dig(next, spot).plus_one_lift()
     if best is not some(leader) or odds.is_better_than(leader) { best = odds }
   }
 
   best else panic("there's always a place to set a box aside")
 }
+
+// A stack for the box that's being set aside, and the chance that it has to be moved from there.
+type Place { stack: Size, chance_of_move: Int }
+
+// One place for each kind of stack, with the likely best first. Among equal chances that's the
+// tightest fit, which saves the other stacks for later batches.
+fn promising_places(bay: Bay, spot: Spot) -> List<Place> {
+  proved require bay.is_due(spot) and bay.boxes_above(spot) > 0
+  claim every place in result { place.stack != spot.stack and bay.has_room_on(place.stack) }
+
+  top = bay.at(Spot { ..spot, tier: spot.tier + bay.boxes_above(spot) })
+  var places = List<Place>()
+  for to in bay.places_aside(spot) {
+    stack = bay.stacks[to]
+    if places.any(place => are_alike(bay.stacks[place.stack], stack)) { continue }
+    places.push(Place { stack: to, chance_of_move: bound.chance_of_move(stack, top.batch) })
+  }
+
+  places.sorted_by(place => (place.chance_of_move, earliest_batch(bay.stacks[place.stack])))
+}
+
+fn are_alike(a: Stack, b: Stack) -> Bool { batches(a) == batches(b) }
+
+fn batches(stack: Stack) -> List<Batch> { stack.map(container => container.batch) }
+
+fn earliest_batch(stack: Stack) -> Int { batches(stack).min() else Int.max_value() }

@@ -33,3 +33,10 @@ test "larger bays have the model's odds" (seed: u64) {
   expect (height, layout, counts(height, layout))
     == (height, layout, model.best_counts(height, layout))
 }
+
+test "spare empty stacks change nothing" {
+  for layout in samples.all_layouts(4, 1, 4) {
+    wide = layout + List.filled(5, List<Int>())
+    expect (layout, counts(4, wide)) == (layout, model.best_counts(4, wide))
+  }
+}

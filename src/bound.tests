@@ -1,0 +1,8 @@
+import ./samples { bay_of }
+
+// The 3 and the 2 above the called container have to move, and so does the other 3. The upper two
+// of the 2s in the last stack have chances of 1/2 and 2/3.
+test "each box counts for its chance of being in the way" {
+  bay = bay_of(4, [[1, 1, 3, 2], [2, 3], [2, 2, 2]])
+  expect least_lifts(bay, Spot { stack: 0, tier: 1 }) * 6 == (3 * 6 + 3 + 4) * parts_per_lift
+}

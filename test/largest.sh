@@ -1,0 +1,35 @@
+#!/bin/sh
+# Runs the built program, $PROGRAM, on the largest bays.
+set -eu
+
+# Usage: expect_line LINE ARGUMENT...
+expect_line() {
+  line=$1
+  shift
+  timeout 50 "$PROGRAM" "$@" > out
+  grep -qxF -- "$line" out || { echo "$*: expected '$line', but got:"; cut -c 1-100 out; exit 1; }
+}
+
+# Usage: tower EMPTY_STACKS BATCH...
+tower() {
+  empty_stacks=$1
+  shift
+  printf 'height 11\nstack'
+  number=0
+  for batch in "$@"; do
+    number=$((number + 1))
+    printf ' C%s:%s' "$number" "$batch"
+  done
+  echo
+  yes stack | head -n "$empty_stacks"
+}
+
+# These two answers come from the search as it was before it had a bound, when it tried every place.
+tower 3 1 1 1 1 1 1 1 1 1 1 > one_batch
+expect_line 'Expected extra lifts: 19993/2100 (9.520), over 3,628,800 pickup orders' one_batch
+tower 5 1 10 9 8 7 6 5 4 3 2 > ten_batches
+expect_line 'Expected extra lifts: 13, over 1 pickup order' ten_batches
+
+# With room to spare, the box in tier n moves once, unless it's the first of n: 10 - (1 + … + 1/10).
+tower 100000 1 1 1 1 1 1 1 1 1 1 > wide
+expect_line 'Expected extra lifts: 17819/2520 (7.071), over 3,628,800 pickup orders' wide
