@@ -10,6 +10,11 @@ pub data Container { name: Text, batch: Batch }
 // The container on the ground comes first.
 pub type Stack = List<Container>
 
+pub fn batches(stack: Stack) -> List<Batch> { stack.map(container => container.batch) }
+
+// Stacks that are alike are equally good places for a box.
+pub fn are_alike(a: Stack, b: Stack) -> Bool { batches(a) == batches(b) }
+
 pub data Spot { stack: Size, tier: Size }
 
 pub type Bay { pub readonly height: Height, pub readonly stacks: List<Stack> }

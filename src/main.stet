@@ -1,10 +1,11 @@
-// dig [FILE]
+// dig [FILE] [--arrival BATCH]
 //
 // Exits with 1 if the bay is refused, and with 2 for a wrong option or a file that can't be read.
 import cli
 import io
 import system
-import ./bay { Flaw }
+import ./arrival
+import ./bay { Batch, Flaw }
 import ./bay_file { ParseError }
 import ./report
 import ./search { Search }
@@ -12,14 +13,20 @@ import ./search { Search }
 // Works out the extra crane lifts that a bay of containers will need.
 data Options {
   file: cli.File?,  // the bay: `height 3`, then `stack A:1 B:2` for each stack, from the ground up
+  arrival: Batch?,  // compare the stacks for an arrival in this batch
 }
 
-Options is cli.Cli { file as "FILE" }
+Options is cli.Cli { file as "FILE", arrival as "-a --arrival BATCH" }
 
-fn answer(text: Str) -> Text {
+fn answer(text: Str, arrival_batch: Batch?) -> Text {
   bay = bay_file.parse(text)
   var search = Search.new()
-  report.drawing(bay) + "\n" + report.odds_table(search.odds(bay))
+  var sections: List<Text> = [report.drawing(bay), report.odds_table(search.odds(bay))]
+  if arrival_batch is some(batch) {
+    sections.push(report.arrival_advice(batch, arrival.advise(edit search, bay, batch)))
+  }
+
+  sections.join("\n")
 }
 
 fn refuse(message: Str) -> u8 { io.report(1, "dig: {system.unquoted_line(message)}") }
@@ -31,7 +38,7 @@ fn main() -> u8 {
   }
 
   text = input.utf8() else return refuse("the bay isn't UTF-8 text")
-  output = answer(text) catch failure {
+  output = answer(text, options.arrival) catch failure {
     return match failure {
       ParseError(error) => refuse(report.parse_error(error))
       Flaw(reason) => refuse(report.flaw(reason))

@@ -50,3 +50,38 @@ test "a bad bay is refused with its reason" with scenarios {
       == CommandResult { exit_code: 2, stderr: "dig: \"x\": no such file or folder\n" }
   })
 }
+
+test "the stacks are compared for an arrival" with scenarios {
+  advice = """
+    Next arrival, in batch 2: put it on stack 3
+
+    stack  expected extra lifts
+        2  65/12 (5.417)
+        3  13/3 (4.333)
+
+    With the arrival on stack 3
+    Expected extra lifts: 13/3 (4.333), over 36 pickup orders
+
+    extra lifts   odds  percent
+              2   1/36    2.78%  ##
+              3   5/18   27.78%  ############
+              4  11/36   30.56%  #############
+              5    1/6   16.67%  #######
+              6    1/6   16.67%  #######
+              7   1/18    5.56%  ###
+
+    """
+  with_tool(() => {
+    expect run_command("bay --arrival 2").stdout.ends_with(advice)
+    expect run_command("bay --arrival 0").exit_code == 2
+  })
+}
+
+test "an arrival is turned away from a bay that's too full" with scenarios {
+  with_tool(() => {
+    expect run_command("-a 1", input: "height 1\nstack A:1").stdout
+      .ends_with("in batch 1: use another bay (every stack is full)\n")
+    expect run_command("-a 1", input: "height 2\nstack A:1").stdout
+      .ends_with("in batch 1: use another bay (there might be no room to dig out A)\n")
+  })
+}

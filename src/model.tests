@@ -40,6 +40,8 @@ pub fn tally(lifts: [Int]) -> List<Int> {
   List.filled_by((lifts.max() else 0) + 1, number => lifts.count(each => each == number))
 }
 
+pub fn total(counts: [Int]) -> Int { List.filled_by(counts.size, n => n * counts[n]).sum() }
+
 // These two return the extra lifts of each order.
 fn await_truck(height: Int, stacks: Layout, orders: [Order]) -> List<Int>? {
   if orders[0].is_empty() { return List.filled(1, 0) }

@@ -1,6 +1,7 @@
 // Words the results for the planner. Stacks and tiers count from 1 here.
 import unicode
-import ./bay { Bay, Container, Flaw }
+import ./arrival { Advice, Refusal }
+import ./bay { Batch, Bay, Container, Flaw }
 import ./bay_file { ParseError }
 import ./odds { Odds }
 
@@ -37,6 +38,29 @@ pub fn odds_table(odds: Odds) -> Text {
   "Expected extra lifts: {expected(odds)}, "
     + "over {orders.with_noun("pickup order", "pickup orders")}\n\n"
     + unicode.format_table(rows, [:right, :right, :right])
+}
+
+// Compares the stacks for an arrival, and gives the odds with it on the best of them.
+pub fn arrival_advice(batch: Batch, advice: Advice) -> Text {
+  heading = "Next arrival, in batch {batch}"
+  match advice {
+    :turn_away(reason) => "{heading}: {refusal(reason)}\n"
+    :put_on(best, choices) => {
+      var rows: List<List<Text>> = [["stack", "expected extra lifts"]]
+      for choice in choices { rows.push(["{choice.stack + 1}", expected(choice.odds)]) }
+      "{heading}: put it on stack {best.stack + 1}\n\n"
+        + unicode.format_table(rows, [:right])
+        + "\nWith the arrival on stack {best.stack + 1}\n"
+        + odds_table(best.odds)
+    }
+  }
+}
+
+fn refusal(reason: Refusal) -> Text {
+  match reason {
+    :bay_is_full => "use another bay (every stack is full)"
+    :would_trap(container) => "use another bay (there might be no room to dig out {container.name})"
+  }
 }
 
 fn expected(odds: Odds) -> Text {

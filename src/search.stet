@@ -1,7 +1,7 @@
 // Finds the odds under the best advice. The search alternates between chance, which sends any truck
 // of the earliest batch, and choice, which sets aside the boxes above that truck's container. A
 // choice is made before the next truck is drawn, so it can't depend on it.
-import ./bay { Batch, Bay, Spot, Stack }
+import ./bay { Batch, Bay, Spot, Stack, are_alike, batches }
 import ./bound { parts_per_lift }
 import ./odds { Odds }
 
@@ -89,9 +89,5 @@ fn promising_places(bay: Bay, spot: Spot) -> List<Place> {
 
   places.sorted_by(place => (place.chance_of_move, earliest_batch(bay.stacks[place.stack])))
 }
-
-fn are_alike(a: Stack, b: Stack) -> Bool { batches(a) == batches(b) }
-
-fn batches(stack: Stack) -> List<Batch> { stack.map(container => container.batch) }
 
 fn earliest_batch(stack: Stack) -> Int { batches(stack).min() else Int.max_value() }
