@@ -1,5 +1,5 @@
 // Chooses a stack for the next arrival, which is taken in before the next truck comes.
-import ./bay { Batch, Bay, Container, are_alike }
+import ./bay { Batch, Bay, Container, are_alike, batches }
 import ./odds { Odds }
 import ./search { Search }
 
@@ -61,4 +61,23 @@ fn weigh_stacks(edit search: Search, bay: Bay, batch: Batch) -> List<Choice> {
   }
 
   choices
+}
+
+// Batches that all get the same advice. With no `last`, it's every batch from `first` on.
+pub data Span { first: Batch, last: Batch? }
+
+// Covers every batch that an arrival could be in: each of the bay's own, and the gaps around them.
+pub fn spans(bay: Bay) -> List<Span> {
+  var present = bay.stacks.flat_map(batches).sorted()
+  present.dedup()
+  var found = List<Span>(), next: Batch = 1
+  for batch in present {
+    if next < batch { found.push(Span { first: next, last: batch - 1 }) }
+    found.push(Span { first: batch, last: batch })
+    if batch == Int.max_value() { return found }
+    next = batch + 1
+  }
+
+  found.push(Span { first: next, last: none })
+  found
 }

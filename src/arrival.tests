@@ -41,3 +41,22 @@ test "larger bays get the model's advice" (seed: u64) {
   var search = Search.new()
   expect advised(edit search, bay, batch) == modeled(height, layout, batch)
 }
+
+fn bounds(layout: Layout) -> List<(Int, Int?)> {
+  spans(bay_of(9, layout + [[]])).map(span => (span.first, span.last))
+}
+
+expect bounds([]) == [(1, none)]
+expect bounds([[7, 3], [3, 4]]) == [(1, 2), (3, 3), (4, 4), (5, 6), (7, 7), (8, none)]
+expect bounds([[1, Int.max_value()]]).last() == (Int.max_value(), Int.max_value())
+
+test "each batch is in one span, and gets the advice of that span's first" (seed: u64) {
+  (height, layout) = samples.random_layout(seed, 5)
+  bay = bay_of(height, layout.map(stack => stack.map(batch => batch * 3))) catch _ { return }
+  var search = Search.new()
+  for batch in 1..25 {
+    holding = spans(bay).filter(span => span.first <= batch <= (span.last else batch))
+    expect holding.size == 1
+    expect advised(edit search, bay, batch) == advised(edit search, bay, holding[0].first)
+  }
+}

@@ -5,7 +5,7 @@ import cli
 import io
 import system
 import ./arrival
-import ./bay { Batch, Flaw }
+import ./bay { Batch, Bay, Flaw }
 import ./bay_file { ParseError }
 import ./report
 import ./search { Search }
@@ -22,11 +22,17 @@ fn answer(text: Str, arrival_batch: Batch?) -> Text {
   bay = bay_file.parse(text)
   var search = Search.new()
   var sections: List<Text> = [report.drawing(bay), report.odds_table(search.odds(bay))]
-  if arrival_batch is some(batch) {
-    sections.push(report.arrival_advice(batch, arrival.advise(edit search, bay, batch)))
+  sections.push(arrival_section(edit search, bay, arrival_batch))
+  sections.join("\n")
+}
+
+fn arrival_section(edit search: Search, bay: Bay, known_batch: Batch?) -> Text {
+  if known_batch is some(batch) {
+    return report.arrival_advice(batch, arrival.advise(edit search, bay, batch))
   }
 
-  sections.join("\n")
+  guide = arrival.spans(bay).map(span => (span, arrival.advise(edit search, bay, span.first)))
+  report.arrival_guide(guide)
 }
 
 fn refuse(message: Str) -> u8 { io.report(1, "dig: {system.unquoted_line(message)}") }

@@ -28,9 +28,17 @@ test "the bay and its odds are printed, from a file or from standard input" with
               4   1/3   33.33%  ##############
               5  1/12    8.33%  ####
 
+    Next arrival
+
+    its batch   best stack  expected extra lifts
+    1                    3  63/16 (3.938)
+    2                    3  13/3 (4.333)
+    3                    3  29/6 (4.833)
+    4 or later           3  59/12 (4.917)
+
     """
   with_tool(() => {
-    expect run_command("bay").stdout.starts_with(expected)
+    expect run_command("bay") == CommandResult { stdout: expected }
     expect run_command("", input: small_bay) == run_command("bay")
   })
 }
@@ -83,5 +91,18 @@ test "an arrival is turned away from a bay that's too full" with scenarios {
       .ends_with("in batch 1: use another bay (every stack is full)\n")
     expect run_command("-a 1", input: "height 2\nstack A:1").stdout
       .ends_with("in batch 1: use another bay (there might be no room to dig out A)\n")
+  })
+}
+
+test "the guide covers the gaps between batches, and says which arrivals don't fit" with scenarios {
+  guide = """
+    its batch   best stack  expected extra lifts
+    1 to 2               2  2/3 (0.667)
+    3                 none  use another bay (there might be no room to dig out A)
+    4 or later        none  use another bay (there might be no room to dig out A)
+
+    """
+  with_tool(() => {
+    expect run_command("", input: "height 2\nstack A:3 B:3\nstack C:3").stdout.ends_with(guide)
   })
 }

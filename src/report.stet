@@ -1,6 +1,6 @@
 // Words the results for the planner. Stacks and tiers count from 1 here.
 import unicode
-import ./arrival { Advice, Refusal }
+import ./arrival { Advice, Refusal, Span }
 import ./bay { Batch, Bay, Container, Flaw }
 import ./bay_file { ParseError }
 import ./odds { Odds }
@@ -54,6 +54,24 @@ pub fn arrival_advice(batch: Batch, advice: Advice) -> Text {
         + odds_table(best.odds)
     }
   }
+}
+
+// One line of advice for each batch that the arrival could be in.
+pub fn arrival_guide(guide: [(Span, Advice)]) -> Text {
+  var rows: List<List<Text>> = [["its batch", "best stack", "expected extra lifts"]]
+  for (span, advice) in guide {
+    rows.push(match advice {
+      :put_on(best, _) => [span_text(span), "{best.stack + 1}", expected(best.odds)]
+      :turn_away(reason) => [span_text(span), "none", refusal(reason)]
+    })
+  }
+
+  "Next arrival\n\n" + unicode.format_table(rows, [:left, :right])
+}
+
+fn span_text(span: Span) -> Text {
+  last = span.last else return "{span.first} or later"
+  if last == span.first { "{last}" } else { "{span.first} to {last}" }
 }
 
 fn refusal(reason: Refusal) -> Text {
