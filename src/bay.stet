@@ -76,10 +76,21 @@ pub fn Bay.has_box_on(self, stack: Int) -> Bool {
 // The containers that the next truck may come for, which are those of the earliest batch.
 pub fn Bay.due(self) -> List<Spot> {
   claim every spot in result { @is_due(spot) }
+  claim every spot: Spot {
+    if @is_due(spot) { result.has(spot) }
+  }
 
   var spots = List<Spot>()
   for at, stack in @stacks {
+    invariant every seen: Spot {
+      if seen.stack < at and @is_due(seen) { spots.has(seen) }
+    }
+
     for tier in 0..stack.size {
+      invariant every seen: Spot {
+        if (seen.stack, seen.tier) < (at, tier) and @is_due(seen) { spots.has(seen) }
+      }
+
       spot = Spot { stack: at, tier }
       if @is_due(spot) { spots.push(spot) }
     }
@@ -153,12 +164,11 @@ pub spec fn copies(stacks: [Stack], container: Container) -> Int {
 }
 
 // Moves the top container of one stack onto another. This is an extra lift.
-pub fn Bay.shift(edit self, from: Size, to: Size) {
+pub fn Bay.shift(edit self, from: Size, to: Size) -> Container {
   proved require from != to and @has_box_on(from) and @has_room_on(to)
-  spec top = (old @stacks)[from].size - 1
   claim @height == old @height and @stacks.size == old @stacks.size
-  claim @stacks[from] == (old @stacks)[from][..top]
-  claim @stacks[to] == (old @stacks)[to] + [(old @stacks)[from][top]]
+  claim (old @stacks)[from] == @stacks[from] + [result]
+  claim @stacks[to] == (old @stacks)[to] + [result]
   claim every at in 0..@stacks.size {
     if at != from and at != to { @stacks[at] == (old @stacks)[at] }
   }
@@ -167,6 +177,7 @@ pub fn Bay.shift(edit self, from: Size, to: Size) {
 
   container = @stacks[from].pop() else panic("the stack has a box")
   @stacks[to].push(container)
+  container
 }
 
 // Lifts the top container of a stack onto its truck.

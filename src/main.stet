@@ -1,27 +1,38 @@
-// dig [FILE] [--arrival BATCH]
+// dig [FILE] [--truck NAME]... [--arrival BATCH]
 //
-// Exits with 1 if the bay is refused, and with 2 for a wrong option or a file that can't be read.
+// Exits with 1 if the bay or a truck is refused, and with 2 for a wrong option or a file that can't
+// be read.
 import cli
 import io
 import system
 import ./arrival
 import ./bay { Batch, Bay, Flaw }
 import ./bay_file { ParseError }
+import ./pickup { WrongTruck }
 import ./report
 import ./search { Search }
 
 // Works out the extra crane lifts that a bay of containers will need.
 data Options {
   file: cli.File?,  // the bay: `height 3`, then `stack A:1 B:2` for each stack, from the ground up
+  trucks: List<Text>,  // first dig out this container. Repeat it for each truck, in order
   arrival: Batch?,  // compare the stacks for an arrival in this batch
 }
 
-Options is cli.Cli { file as "FILE", arrival as "-a --arrival BATCH" }
+Options is cli.Cli {
+  file as "FILE", trucks as "-t --truck NAME", arrival as "-a --arrival BATCH"
+}
 
-fn answer(text: Str, arrival_batch: Batch?) -> Text {
-  bay = bay_file.parse(text)
+fn answer(text: Str, trucks: [Text], arrival_batch: Batch?) -> Text {
+  var bay = bay_file.parse(text)
   var search = Search.new()
-  var sections: List<Text> = [report.drawing(bay), report.odds_table(search.odds(bay))]
+  var sections: List<Text> = [report.drawing(bay)]
+  for name in trucks {
+    sections.push(report.crane_steps(pickup.serve(edit search, edit bay, name)))
+  }
+
+  if not trucks.is_empty() { sections.push(report.drawing(bay)) }
+  sections.push(report.odds_table(search.odds(bay)))
   sections.push(arrival_section(edit search, bay, arrival_batch))
   sections.join("\n")
 }
@@ -44,10 +55,11 @@ fn main() -> u8 {
   }
 
   text = input.utf8() else return refuse("the bay isn't UTF-8 text")
-  output = answer(text, options.arrival) catch failure {
+  output = answer(text, options.trucks, options.arrival) catch failure {
     return match failure {
       ParseError(error) => refuse(report.parse_error(error))
       Flaw(reason) => refuse(report.flaw(reason))
+      WrongTruck(reason) => refuse(report.wrong_truck(reason))
     }
   }
 

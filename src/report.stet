@@ -4,6 +4,7 @@ import ./arrival { Advice, Refusal, Span }
 import ./bay { Batch, Bay, Container, Flaw }
 import ./bay_file { ParseError }
 import ./odds { Odds }
+import ./pickup { Pickup, WrongTruck }
 
 const bar_width = 40  // For a certainty.
 
@@ -25,6 +26,17 @@ pub fn drawing(bay: Bay) -> Text {
 }
 
 fn label(container: Container) -> Text { "{container.name}:{container.batch}" }
+
+pub fn crane_steps(served: Pickup) -> Text {
+  name = served.container.name
+  from = served.from + 1
+  var text = "Truck for {name}: {served.moves.size.with_noun("extra lift", "extra lifts")}\n"
+  for move in served.moves {
+    text.add("  move {move.container.name} from stack {from} to stack {move.to + 1}\n")
+  }
+
+  text + "  load {name} from stack {from}\n"
+}
 
 pub fn odds_table(odds: Odds) -> Text {
   orders = odds.orders()
@@ -123,6 +135,14 @@ pub fn flaw(reason: Flaw) -> Text {
   match reason {
     :too_tall(stack) => "stack {stack + 1} is above the height limit"
     :trapped(container) => "the bay is too full: {no_way_out(container)}"
+  }
+}
+
+pub fn wrong_truck(reason: WrongTruck) -> Text {
+  match reason {
+    :not_in_bay(name) => "{name} isn't in the bay"
+    :too_early(container) =>
+      "{container.name} is in batch {container.batch}, " + "and an earlier batch hasn't left yet"
   }
 }
 

@@ -32,6 +32,24 @@ pub fn Search.odds(edit self, bay: Bay) -> Odds {
   odds
 }
 
+// The best stack for the top box above `spot`, now that a truck has come for the container there.
+pub fn Search.best_place(edit self, bay: Bay, spot: Spot) -> Size {
+  proved require bay.is_due(spot) and bay.boxes_above(spot) > 0
+  claim result != spot.stack and bay.has_room_on(result)
+
+  places = distinct_places(bay, spot)
+  var best = places[0], best_odds = @dig_via(bay, spot, best)
+  for to in places[1..] {
+    odds = @dig_via(bay, spot, to)
+    if odds.is_better_than(best_odds) {
+      best = to
+      best_odds = odds
+    }
+  }
+
+  best
+}
+
 // With an empty stack for every container, more of them can't help, and would only slow the search.
 // Returns none if there's none to spare.
 fn without_spare_stacks(bay: Bay) -> Bay? {
@@ -61,31 +79,49 @@ fn Search.dig(edit self, take bay: Bay, spot: Spot) -> Odds {
       if parts < (least + place.chance_of_move) * leader.orders() { continue }
     }
 
-    var next = bay
-    next.shift(spot.stack, place.stack)
-    odds = @dig(next, spot).plus_one_lift()
+    odds = @dig_via(bay, spot, place.stack)
     if best is not some(leader) or odds.is_better_than(leader) { best = odds }
   }
 
   best else panic("there's always a place to set a box aside")
 }
 
+// The same, if the top box goes to stack `to`.
+fn Search.dig_via(edit self, take bay: Bay, spot: Spot, to: Size) -> Odds {
+  proved require bay.is_due(spot) and bay.boxes_above(spot) > 0
+  proved require to != spot.stack and bay.has_room_on(to)
+
+  _ = bay.shift(spot.stack, to)
+  @dig(bay, spot).plus_one_lift()
+}
+
+// The first of each kind of stack that can take the top box above `spot`.
+fn distinct_places(bay: Bay, spot: Spot) -> List<Size> {
+  proved require bay.is_due(spot) and bay.boxes_above(spot) > 0
+  claim result.size > 0
+  claim every to in result { to != spot.stack and bay.has_room_on(to) }
+
+  var places = List<Size>()
+  for to in bay.places_aside(spot) {
+    if not places.any(other => are_alike(bay.stacks[other], bay.stacks[to])) { places.push(to) }
+  }
+
+  places
+}
+
 // A stack for the box that's being set aside, and the chance that it has to be moved from there.
 type Place { stack: Size, chance_of_move: Int }
 
-// One place for each kind of stack, with the likely best first. Among equal chances that's the
-// tightest fit, which saves the other stacks for later batches.
+// Puts the likely best first. Among equal chances that's the tightest fit, which saves the other
+// stacks for later batches.
 fn promising_places(bay: Bay, spot: Spot) -> List<Place> {
   proved require bay.is_due(spot) and bay.boxes_above(spot) > 0
   claim every place in result { place.stack != spot.stack and bay.has_room_on(place.stack) }
 
   top = bay.at(Spot { ..spot, tier: spot.tier + bay.boxes_above(spot) })
-  var places = List<Place>()
-  for to in bay.places_aside(spot) {
-    stack = bay.stacks[to]
-    if places.any(place => are_alike(bay.stacks[place.stack], stack)) { continue }
-    places.push(Place { stack: to, chance_of_move: bound.chance_of_move(stack, top.batch) })
-  }
+  places = distinct_places(bay, spot).map(to => {
+    Place { stack: to, chance_of_move: bound.chance_of_move(bay.stacks[to], top.batch) }
+  })
 
   places.sorted_by(place => (place.chance_of_move, earliest_batch(bay.stacks[place.stack])))
 }
