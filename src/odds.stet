@@ -31,13 +31,11 @@ pub fn Odds.add(edit self, other: Odds) {
   for lifts, count in other.counts { @counts[lifts] += count }
 }
 
-// The same orders, each with one more lift.
-pub fn Odds.plus_one_lift(self) -> Odds {
-  claim every lifts: Size { result.count(lifts) == @count(lifts - 1) }
+// The same orders, each with some more lifts.
+pub fn Odds.plus_lifts(self, more: Size) -> Odds {
+  claim every lifts: Size { result.count(lifts) == @count(lifts - more) }
 
-  var counts = copy @counts
-  counts.insert(0, 0)
-  Odds { counts }
+  Odds { counts: List.filled(more, 0) + @counts }
 }
 
 // Compares two plans for the same orders. The fewer expected lifts win, and in a tie, the lesser

@@ -1,6 +1,6 @@
 test "orders are added up by their number of lifts" {
   var odds = Odds.zero()
-  odds.add(Odds.of_empty_bay().plus_one_lift().plus_one_lift())
+  odds.add(Odds.of_empty_bay().plus_lifts(2))
   odds.add(Odds { counts: [1, 0, 2, 1] })
   expect odds.counts == [1, 0, 3, 1]
   expect odds.orders() == 5 and odds.total_lifts() == 9

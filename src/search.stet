@@ -60,30 +60,12 @@ fn without_spare_stacks(bay: Bay) -> Bay? {
 }
 
 // The odds of emptying the bay, now that a truck has come for the container at `spot`.
-fn Search.dig(edit self, take bay: Bay, spot: Spot) -> Odds {
+fn Search.dig(edit self, bay: Bay, spot: Spot) -> Odds {
   proved require bay.is_due(spot)
 
-  if bay.boxes_above(spot) == 0 {
-    _ = bay.hand_over(spot.stack)
-    return @odds(bay)
-  }
-
-  least = bound.least_lifts(bay, spot)
-  var best: Odds? = none
-  for place in promising_places(bay, spot) {
-    if best is some(leader) {
-      // Plans that meet `least` all move the same boxes once each, so they have the same odds. Any
-      // other tie has to be searched, since it may have a milder worst case.
-      parts = leader.total_lifts() * parts_per_lift
-      if parts == least * leader.orders() { break }
-      if parts < (least + place.chance_of_move) * leader.orders() { continue }
-    }
-
-    odds = @dig_via(bay, spot, place.stack)
-    if best is not some(leader) or odds.is_better_than(leader) { best = odds }
-  }
-
-  best else panic("there's always a place to set a box aside")
+  var contest = Contest { spot, lifts: bay.boxes_above(spot), least: bound.least_lifts(bay, spot) }
+  @try_places(bay, edit contest, 0)
+  contest.best else panic("there's always a place to set a box aside")
 }
 
 // The same, if the top box goes to stack `to`.
@@ -92,7 +74,42 @@ fn Search.dig_via(edit self, take bay: Bay, spot: Spot, to: Size) -> Odds {
   proved require to != spot.stack and bay.has_room_on(to)
 
   _ = bay.shift(spot.stack, to)
-  @dig(bay, spot).plus_one_lift()
+  @dig(bay, spot).plus_lifts(1)
+}
+
+// The ways to dig out one container. They all take the same `lifts` now, and differ in what comes
+// later. `least` is a lower bound on them all, in parts of a lift.
+type Contest { spot: Spot, lifts: Size, least: Int, best: Odds? = none }
+
+// Whether a way that's sure to cost `penalty` parts more than `least` could still win. Ways that
+// meet `least` all move the same boxes once each, so they have the same odds. Any other tie has to
+// be searched, since it may have a milder worst case.
+fn Contest.is_worth_trying(self, penalty: Int) -> Bool {
+  best = @best else return true
+  excess = best.total_lifts() * parts_per_lift - @least * best.orders()
+  excess > 0 and excess >= penalty * best.orders()
+}
+
+// Tries the ways to set aside the boxes that are left. `penalty` adds up the chances that those
+// already set aside have to be moved again.
+fn Search.try_places(edit self, take bay: Bay, edit contest: Contest, penalty: Int) {
+  proved require bay.is_due(contest.spot)
+  claim contest.spot == old contest.spot
+
+  spot = contest.spot
+  if bay.boxes_above(spot) == 0 {
+    _ = bay.hand_over(spot.stack)
+    odds = @odds(bay).plus_lifts(contest.lifts)
+    if contest.best is not some(best) or odds.is_better_than(best) { contest.best = odds }
+    return
+  }
+
+  for place in promising_places(bay, spot) {
+    if not contest.is_worth_trying(penalty + place.chance_of_move) { continue }
+    var next = bay
+    _ = next.shift(spot.stack, place.stack)
+    @try_places(next, edit contest, penalty + place.chance_of_move)
+  }
 }
 
 // The first of each kind of stack that can take the top box above `spot`.

@@ -33,3 +33,15 @@ expect_line 'Expected extra lifts: 13, over 1 pickup order' ten_batches
 # With room to spare, the box in tier n moves once, unless it's the first of n: 10 - (1 + … + 1/10).
 tower 100000 1 1 1 1 1 1 1 1 1 1 > wide
 expect_line 'Expected extra lifts: 17819/2520 (7.071), over 3,628,800 pickup orders' wide
+expect_line '  move C2 from stack 1 to stack 10' wide --truck C1
+expect_line 'Next arrival, in batch 2: put it on stack 2' wide --arrival 2
+
+# The slowest bay that a hill climb found. Its answer was checked by a separate, exhaustive solver.
+cat > slowest <<'END'
+height 11
+stack A:2 B:8 C:14 D:20 E:12 F:10 G:8
+stack H:2 I:18
+stack
+stack J:4
+END
+expect_line '21 or later           3  19/2 (9.500)' slowest
