@@ -50,3 +50,7 @@ test "a truck can't jump its batch, or come twice" {
   expect serve(edit search, edit bay, "1").moves.is_empty()
   expect serve(edit search, edit bay, "1") fails :not_in_bay("1")
 }
+
+test "following the advice through a large batch gives the promised odds" {
+  check_every_order(4, [[1, 2, 1, 1], [1, 1, 3], [1, 2, 1]])
+}

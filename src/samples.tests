@@ -38,7 +38,8 @@ pub fn all_layouts(height: Int, stacks: Int, most: Int) -> List<Layout> {
   layouts
 }
 
-// A height limit and a layout of `size` containers. It may be too full to dig in.
+// A height limit and a layout of `size` containers. It may be too full to dig in. No batch has more
+// than five, since the tests list every pickup order.
 pub fn random_layout(seed: u64, size: Int) -> (Int, Layout) {
   var rng = random.new(seed)
   stacks = 2 + rng.below(3)
@@ -46,8 +47,10 @@ pub fn random_layout(seed: u64, size: Int) -> (Int, Layout) {
   batches = size / 3 + 1 + rng.below(size)
   var layout = List.filled(stacks, List<Int>())
   while layout.flatten().size < size {
+    batch = 1 + rng.below(batches)
+    if layout.flatten().count(other => other == batch) == 5 { continue }
     edit stack = layout[rng.below(stacks)]
-    if stack.size < height { stack.push(1 + rng.below(batches)) }
+    if stack.size < height { stack.push(batch) }
   }
 
   (height, layout)

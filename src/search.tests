@@ -40,3 +40,8 @@ test "spare empty stacks change nothing" {
     expect (layout, counts(4, wide)) == (layout, model.best_counts(4, wide))
   }
 }
+
+test "a large batch has the model's odds" {
+  layout: Layout = [[1, 1, 1], [1, 1, 1], [1]]
+  expect counts(4, layout) == model.best_counts(4, layout)
+}
