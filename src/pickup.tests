@@ -54,3 +54,8 @@ test "a truck can't jump its batch, or come twice" {
 test "following the advice through a large batch gives the promised odds" {
   check_every_order(4, [[1, 2, 1, 1], [1, 1, 3], [1, 2, 1]])
 }
+
+test "the advice breaks a tie in expected lifts as the odds do" {
+  check_every_order(6, [[2, 1, 3, 1, 1], [], [1]])
+  check_every_order(6, [[1, 2, 1, 3], [2], [1]])
+}

@@ -45,3 +45,9 @@ test "a large batch has the model's odds" {
   layout: Layout = [[1, 1, 1], [1, 1, 1], [1]]
   expect counts(4, layout) == model.best_counts(4, layout)
 }
+
+// In each of these, a way whose bound only equals the best so far has the milder worst case.
+test "the bound doesn't hide a tie" {
+  layouts: List<Layout> = [[[2, 1, 3, 1, 1], [], [1]], [[1, 2, 1, 3], [2], [1]]]
+  for layout in layouts { expect counts(6, layout) == model.best_counts(6, layout) }
+}
