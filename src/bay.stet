@@ -82,10 +82,6 @@ pub fn Bay.due(self) -> List<Spot> {
 
   var spots = List<Spot>()
   for at, stack in @stacks {
-    invariant every seen: Spot {
-      if seen.stack < at and @is_due(seen) { spots.has(seen) }
-    }
-
     for tier in 0..stack.size {
       invariant every seen: Spot {
         if (seen.stack, seen.tier) < (at, tier) and @is_due(seen) { spots.has(seen) }
@@ -119,15 +115,10 @@ pub fn Bay.places_aside(self, spot: Spot) -> List<Size> {
 
   // The spot's slack counts more free slots than its own stack has, so another stack has one.
   prove leaving_before(@stacks, @at(spot).batch) == 0
-  prove free_slots(@height, @stacks) > @height - @stacks[spot.stack].size
-  prove any to in 0..@stacks.size { to != spot.stack and @has_room_on(to) } by {
-    sum_without(@stacks, spot.stack, stack => @height - stack.size)
-  }
+  prove any to in 0..@stacks.size { to != spot.stack and @has_room_on(to) }
 
   var places = List<Size>()
   for to in 0..@stacks.size {
-    invariant places.size > 0 or every at in 0..to { at == spot.stack or not @has_room_on(at) }
-
     if to != spot.stack and @has_room_on(to) { places.push(to) }
   }
 
