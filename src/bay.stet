@@ -29,6 +29,11 @@ pub type Bay { pub readonly height: Height, pub readonly stacks: List<Stack> }
 pub type Flaw = too_tall(stack: Size) | trapped(Container)
 
 pub fn Bay.new(height: Height, stacks: [Stack]) -> Bay {
+  claim succeeds == every stack in stacks {
+    stack.size <= height
+      and every tier in 0..stack.size { exact_slack(height, stacks, stack[tier].batch, tier) >= 0 }
+  }
+
   claim if succeeds { result.height == height and result.stacks == stacks }
 
   if stacks.find_where(stack => stack.size > height) is some(at) { fail Flaw.too_tall(at) }
