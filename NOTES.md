@@ -24,3 +24,12 @@
 - Of two places with the same expected lifts, the better is the one that's less likely to reach the
   highest number of lifts at which their odds differ. If the odds are the same too, it's the stack
   with the lower number.
+- A batch and the height limit are whole numbers from 1 up, and batches may skip numbers.
+- A container's name is unique in its bay, with capitals told apart. It has no space, `:`, `#` or
+  control character. In a bay's file, `#` begins a comment.
+- The arrival is stacked before the next truck comes, and then leaves with its batch, even if that's
+  earlier than any in the bay. Stacking it isn't an extra lift.
+- Telling an arrival to use another bay is advice, so the exit code is 0.
+- A refused truck ends the run with nothing printed for the trucks before it.
+- Fractions are exact. The decimals beside them are rounded half up, but a chance is never rounded
+  to 0% or 100%. A number of lifts that can't happen has no row.
