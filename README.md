@@ -55,7 +55,7 @@ be read. Most bays take milliseconds, and the slowest that we've found takes abo
 - A truck is served just when its container is in the earliest batch. That container leaves once,
   every other stays, and the extra lifts are just the boxes that were above it.
 - Every stack with room is weighed for an arrival that's taken in, and the one that's advised has
-  the lowest of their expected lifts. Working out those figures is only tested.
+  the lowest total of extra lifts over the pickup orders. Working out those totals is only tested.
 
 ## What's only tested
 - The odds are exact, and no other plan has fewer expected lifts. They're compared with a plain model

@@ -15,7 +15,7 @@ import ./search { Search }
 // Works out the extra crane lifts that a bay of containers will need.
 data Options {
   file: cli.File?,  // the bay: `height 3`, then `stack A:1 B:2` for each stack, from the ground up
-  trucks: List<Text>,  // first dig out this container. Repeat it for each truck, in order
+  trucks: List<Text>,  // first dig out the container that this truck has come for
   arrival: Batch?,  // compare the stacks for an arrival in this batch
 }
 
