@@ -1,4 +1,5 @@
 import ./model { Layout }
+import ./plain_search { PlainSearch }
 import ./samples { bay_of }
 
 // None if the bay is refused.
@@ -50,4 +51,33 @@ test "a large batch has the model's odds" {
 test "the bound doesn't hide a tie" {
   layouts: List<Layout> = [[[2, 1, 3, 1, 1], [], [1]], [[1, 2, 1, 3], [2], [1]]]
   for layout in layouts { expect counts(6, layout) == model.best_counts(6, layout) }
+}
+
+// Compares the bay, and every bay that any plan for it can lead to.
+fn check_against_plain_search(height: Int, layout: Layout) {
+  var plain = PlainSearch { height }, search = Search.new()
+  _ = plain.counts(layout)
+  for later, expected in plain.solved {
+    expect (height, later, search.odds(bay_of(height, later)).counts) == (height, later, expected)
+  }
+}
+
+test "bays of ten have the odds of a search with no bound" (seed: u64) {
+  (height, layout) = samples.close_contest(seed)
+  check_against_plain_search(height, layout)
+}
+
+// The first way that's tried comes within a fifth of a lift of the bound, and another is better.
+test "the search goes on when it's only close to the bound" {
+  layout: Layout = [[3, 4, 1, 3], [1, 1, 3, 1], [4], []]
+  found = counts(4, layout) else panic("the bay is accepted")
+  expect model.total(found) * 24 == found.sum() * 101
+  check_against_plain_search(4, layout)
+}
+
+test "the two models agree" (seed: u64) {
+  (height, layout) = samples.random_layout(seed, 6)
+  listed = model.best_counts(height, layout) else return
+  var plain = PlainSearch { height }
+  expect (height, layout, plain.counts(layout)) == (height, layout, listed)
 }
