@@ -16,6 +16,14 @@ pub fn serve(edit search: Search, edit bay: Bay, name: Str) -> Pickup {
     result.container.name == name and has_left(result.container, old bay, bay)
   }
 
+  // The crane can make the listed lifts, and they turn the old bay into the new one.
+  claim if succeeds { leads_to(result, old bay, bay) }
+
+  // The extra lifts are just the boxes that were above the container, which was due.
+  claim if succeeds {
+    any spot: Spot { (old bay).is_due(spot) and digs_out(result, old bay, spot) }
+  }
+
   if bay.due().first_where(spot => bay.at(spot).name == name) is some(spot) {
     return dig_out(edit search, edit bay, spot)
   }
@@ -28,11 +36,8 @@ pub fn serve(edit search: Search, edit bay: Bay, name: Str) -> Pickup {
 fn dig_out(edit search: Search, edit bay: Bay, spot: Spot) -> Pickup {
   proved require bay.is_due(spot)
   spec stack = (old bay).stacks[spot.stack]
-  claim result.container == stack[spot.tier] and result.from == spot.stack
-
-  // The extra lifts are just the boxes above it, from the top down.
-  claim result.moves.size == (old bay).boxes_above(spot)
-  claim every at, move in result.moves { move.container == stack[stack.size - 1 - at] }
+  claim digs_out(result, old bay, spot)
+  claim leads_to(result, old bay, bay)
   claim has_left(result.container, old bay, bay)
 
   var moves = List<Move>()
@@ -40,6 +45,8 @@ fn dig_out(edit search: Search, edit bay: Bay, spot: Spot) -> Pickup {
     invariant bay.is_due(spot)
     invariant bay.stacks[spot.stack] == stack[..stack.size - moves.size]
     invariant every at, move in moves { move.container == stack[stack.size - 1 - at] }
+    invariant bay.height == (old bay).height
+    invariant replay(old bay, spot.stack, moves) is some(stacks) and stacks == bay.stacks
 
     to = search.best_place(bay, spot)
     moves.push(Move { container: bay.shift(spot.stack, to), to })
@@ -54,4 +61,39 @@ pub spec fn has_left(container: Container, before: Bay, after: Bay) -> Bool {
     copies(after.stacks, other) + (if other == container { 1 } else { 0 })
       == copies(before.stacks, other)
   }
+}
+
+// The pickup is of the container at `spot`, and moves the boxes above it, from the top down.
+spec fn digs_out(pickup: Pickup, bay: Bay, spot: Spot) -> Bool {
+  require bay.is_due(spot)
+
+  stack = bay.stacks[spot.stack]
+  pickup.from == spot.stack
+    and pickup.container == stack[spot.tier]
+    and pickup.moves.size == stack.size - 1 - spot.tier
+    and every at, move in pickup.moves { move.container == stack[stack.size - 1 - at] }
+}
+
+// After the moves, the container is on top of its stack, and lifting it off leaves `after`.
+spec fn leads_to(pickup: Pickup, before: Bay, after: Bay) -> Bool {
+  stacks = replay(before, pickup.from, pickup.moves) else return false
+  after.height == before.height
+    and lift_off(stacks, pickup.from, pickup.container) is some(left)
+    and left == after.stacks
+}
+
+// The stacks after these moves, or none if one lifts a box that isn't on top, puts it back where it
+// was or goes over the height limit. It uses none of Bay's methods.
+spec fn replay(bay: Bay, from: Int, moves: [Move]) -> [[Container]]? {
+  move = moves.last() else return bay.stacks
+  stacks = try lift_off(try replay(bay, from, moves[..moves.size - 1]), from, move.container)
+  target = try stacks.get(move.to)
+  if move.to == from or target.size >= bay.height { return none }
+  stacks.with_item_at(move.to, target + [move.container])
+}
+
+spec fn lift_off(stacks: [[Container]], from: Int, container: Container) -> [[Container]]? {
+  stack = try stacks.get(from)
+  if stack.last() != container { return none }
+  stacks.with_item_at(from, stack[..stack.size - 1])
 }
