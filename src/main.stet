@@ -24,6 +24,22 @@ Options is cli.Cli {
 }
 
 fn answer(text: Str, trucks: [Text], arrival_batch: Batch?) -> Text {
+  // Nothing gives up on a bay, as it would if a box had no place to go. The exceptions are the
+  // stack's depth and arithmetic, which are only tested to be enough for ten containers.
+  claim never panics except [
+    "deep recursion",
+    prelude.Slice.sum,
+    bay.slack,
+    odds.Odds.add,
+    odds.Odds.total_lifts,
+    search.Contest.is_worth_trying,
+    bound.least_lifts,
+    bound.chance_of_move,
+    report.odds_table,
+    report.percent,
+    report.expected,
+  ]
+
   var bay = bay_file.parse(text)
   var search = Search.new()
   var sections: List<Text> = [report.drawing(bay)]

@@ -1,7 +1,7 @@
 // Finds the odds under the best advice. The search alternates between chance, which sends any truck
 // of the earliest batch, and choice, which sets aside the boxes above that truck's container. A
 // choice is made before the next truck is drawn, so it can't depend on it.
-import ./bay { Batch, Bay, Spot, Stack, are_alike, batches }
+import ./bay { Batch, Bay, Spot, Stack, are_alike, batches, empty_stack_is_enough }
 import ./bound { parts_per_lift }
 import ./odds { Odds }
 
@@ -53,9 +53,12 @@ pub fn Search.best_place(edit self, bay: Bay, spot: Spot) -> Size {
 // With an empty stack for every container, more of them can't help, and would only slow the search.
 // Returns none if there's none to spare.
 fn without_spare_stacks(bay: Bay) -> Bay? {
+  claim never panics except [prelude.Slice.sum, bay.slack]
+
   if bay.stacks.count(stack => stack.is_empty()) <= bay.size() { return none }
   var stacks = bay.stacks.filter(stack => not stack.is_empty())
   stacks.grow_by(bay.size(), [])
+  proof empty_stack_is_enough(bay.height, stacks)
   Bay.new(bay.height, stacks) catch _ { panic("the empty stacks can take any box") }
 }
 
@@ -94,7 +97,11 @@ fn Contest.is_worth_trying(self, penalty: Int) -> Bool {
 // already set aside have to be moved again.
 fn Search.try_places(edit self, take bay: Bay, edit contest: Contest, penalty: Int) {
   proved require bay.is_due(contest.spot)
+
+  // No sum of penalties overflows, since a list has at most 2^48 items.
+  proved require 0 <= penalty <= ((1 << 48) - bay.boxes_above(contest.spot)) * parts_per_lift
   claim contest.spot == old contest.spot
+  claim contest.best is not none
 
   spot = contest.spot
   if bay.boxes_above(spot) == 0 {
@@ -133,7 +140,9 @@ type Place { stack: Size, chance_of_move: Int }
 // stacks for later batches.
 fn promising_places(bay: Bay, spot: Spot) -> List<Place> {
   proved require bay.is_due(spot) and bay.boxes_above(spot) > 0
+  claim result.size > 0
   claim every place in result { place.stack != spot.stack and bay.has_room_on(place.stack) }
+  claim every place in result { 0 <= place.chance_of_move <= parts_per_lift }
 
   top = bay.at(Spot { ..spot, tier: spot.tier + bay.boxes_above(spot) })
   places = distinct_places(bay, spot).map(to => {
