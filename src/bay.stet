@@ -1,5 +1,6 @@
 // A bay of containers, and the three things that its crane can do: shift a box between stacks, hand
 // one over to a truck, and receive a new one. Stacks and tiers count from 0 here.
+import ./ideal
 
 // Lower batches leave first.
 pub type Batch = Int where it >= 1
@@ -77,8 +78,14 @@ pub proof fn empty_stack_is_enough(height: Int, stacks: [Stack]) {
   }
 }
 
+pub spec fn Bay.layout(self) -> [[Batch]] { ideal.layout_of(@stacks) }
+
 // The number of containers.
-pub fn Bay.size(self) -> Int { @stacks.sum(stack => stack.size) }
+pub fn Bay.size(self) -> Int {
+  claim result == ideal.box_count(@layout())
+
+  @stacks.sum(stack => stack.size)
+}
 
 pub fn Bay.has_room_on(self, stack: Int) -> Bool {
   0 <= stack < @stacks.size and @stacks[stack].size < @height
@@ -111,6 +118,8 @@ pub fn Bay.due(self) -> List<Spot> {
 }
 
 pub fn Bay.is_due(self, spot: Spot) -> Bool {
+  claim result == ideal.is_due(@layout(), spot.stack, spot.tier)
+
   spot.stack < @stacks.size
     and spot.tier < @stacks[spot.stack].size
     and @stacks.all(stack => stack.all(other => other.batch >= @at(spot).batch))
@@ -180,6 +189,7 @@ pub fn Bay.shift(edit self, from: Size, to: Size) -> Container {
   }
 
   claim every container: Container { copies(@stacks, container) == copies(old @stacks, container) }
+  claim @layout() == ideal.shifted((old self).layout(), from, to)
 
   container = @stacks[from].pop() else panic("the stack has a box")
   @stacks[to].push(container)
@@ -199,6 +209,8 @@ pub fn Bay.hand_over(edit self, from: Size) -> Container {
     copies(@stacks, container) + (if container == result { 1 } else { 0 })
       == copies(old @stacks, container)
   }
+
+  claim @layout() == ideal.lifted((old self).layout(), from)
 
   @stacks[from].pop() else panic("the stack has a box")
 }

@@ -3,6 +3,7 @@
 
 // `counts[n]` is the number of orders that take n extra lifts. The last count is never 0.
 pub type Odds { pub readonly counts: List<Int> }
+  claim every count in @counts { count >= 0 }
 
 // A bay with nothing in it has one pickup order, which takes no lifts.
 pub fn Odds.of_empty_bay() -> Odds { Odds { counts: [1] } }
@@ -12,7 +13,13 @@ pub fn Odds.zero() -> Odds { Odds { counts: [] } }
 
 pub fn Odds.count(self, lifts: Int) -> Int { @counts.get(lifts) else 0 }
 
-pub fn Odds.orders(self) -> Int { @counts.sum() }
+pub fn Odds.orders(self) -> Int {
+  claim result == @exact_orders()
+
+  @counts.sum()
+}
+
+pub spec fn Odds.exact_orders(self) -> Int { @counts.sum() }
 
 // The extra lifts of all the orders together. Divided by `orders`, it's the expected number.
 pub fn Odds.total_lifts(self) -> Int {
@@ -27,6 +34,8 @@ pub fn Odds.add(edit self, other: Odds) {
     @count(lifts) == (old self).count(lifts) + other.count(lifts)
   }
 
+  claim @exact_orders() == (old self).exact_orders() + other.exact_orders()
+
   if @counts.size < other.counts.size { @counts.grow_to(other.counts.size, 0) }
   for lifts, count in other.counts { @counts[lifts] += count }
 }
@@ -34,6 +43,7 @@ pub fn Odds.add(edit self, other: Odds) {
 // The same orders, each with some more lifts.
 pub fn Odds.plus_lifts(self, more: Size) -> Odds {
   claim every lifts: Size { result.count(lifts) == @count(lifts - more) }
+  claim result.exact_orders() == @exact_orders()
 
   Odds { counts: List.filled(more, 0) + @counts }
 }

@@ -3,17 +3,23 @@
 // choice is made before the next truck is drawn, so it can't depend on it.
 import ./bay { Batch, Bay, Spot, Stack, are_alike, batches, empty_stack_is_enough }
 import ./bound { parts_per_lift }
+import ./ideal
 import ./odds { Odds }
 
 // Remembers the bays that it has solved.
 pub type Search { solved: Map<Shape, Odds> }
+  claim every shape, odds in @solved { odds.exact_orders() == ideal.pickup_orders(shape.stacks) }
 
 // All that a bay's odds depend on. The containers' names and the order of the stacks don't matter.
 type Shape { height: Int, stacks: List<List<Batch>> }
 
 fn Shape.of(bay: Bay) -> Shape {
+  claim result.height == bay.height and ideal.are_equivalent(result.stacks, bay.layout())
+
   var stacks = bay.stacks.map(batches)
+  prove stacks == bay.layout()
   stacks.sort()
+  proof ideal.reordering_is_equivalent(stacks, bay.layout())
   Shape { height: bay.height, stacks }
 }
 
@@ -21,13 +27,34 @@ pub fn Search.new() -> Search { Search { solved: Map() } }
 
 // The odds of emptying the bay, before the next truck is known.
 pub fn Search.odds(edit self, bay: Bay) -> Odds {
+  // The odds are out of just as many orders as the trucks can come in.
+  claim result.exact_orders() == ideal.pickup_orders(bay.layout())
+
+  spec layout = bay.layout()
+  proof ideal.orders_add_up(layout)
   if bay.size() == 0 { return Odds.of_empty_bay() }
-  if without_spare_stacks(bay) is some(narrower) { return @odds(narrower) }
+  if without_spare_stacks(bay) is some(narrower) {
+    proof ideal.equivalent_orders(narrower.layout(), layout)
+    return @odds(narrower)
+  }
+
   shape = Shape.of(bay)
+  proof ideal.equivalent_orders(shape.stacks, layout)
   if @solved.get(shape) is some(known) { return known }
 
   var odds = Odds.zero()
-  for spot in bay.due() { odds.add(@dig(bay, spot)) }
+  for from, stack in bay.stacks {
+    invariant odds.exact_orders() == ideal.orders_in_stacks(layout, from)
+
+    for tier in 0..stack.size {
+      invariant odds.exact_orders()
+        == ideal.orders_in_stacks(layout, from) + ideal.orders_in_stack(layout, from, tier)
+
+      spot = Spot { stack: from, tier }
+      if bay.is_due(spot) { odds.add(@dig(bay, spot)) }
+    }
+  }
+
   @solved[shape] = odds
   odds
 }
@@ -54,6 +81,9 @@ pub fn Search.best_place(edit self, bay: Bay, spot: Spot) -> Size {
 // Returns none if there's none to spare.
 fn without_spare_stacks(bay: Bay) -> Bay? {
   claim never panics except [prelude.Slice.sum, bay.slack]
+  claim if result is some(narrower) {
+    narrower.height == bay.height and ideal.are_equivalent(narrower.layout(), bay.layout())
+  }
 
   if bay.stacks.count(stack => stack.is_empty()) <= bay.size() { return none }
   var stacks = bay.stacks.filter(stack => not stack.is_empty())
@@ -65,6 +95,7 @@ fn without_spare_stacks(bay: Bay) -> Bay? {
 // The odds of emptying the bay, now that a truck has come for the container at `spot`.
 fn Search.dig(edit self, bay: Bay, spot: Spot) -> Odds {
   proved require bay.is_due(spot)
+  claim result.exact_orders() == ideal.orders_beginning(bay.layout(), spot.stack, spot.tier)
 
   var contest = Contest { spot, lifts: bay.boxes_above(spot), least: bound.least_lifts(bay, spot) }
   @try_places(bay, edit contest, 0)
@@ -100,8 +131,11 @@ fn Search.try_places(edit self, take bay: Bay, edit contest: Contest, penalty: I
 
   // No sum of penalties overflows, since a list has at most 2^48 items.
   proved require 0 <= penalty <= ((1 << 48) - bay.boxes_above(contest.spot)) * parts_per_lift
+  spec orders =
+    ideal.orders_beginning((old bay).layout(), (old contest).spot.stack, (old contest).spot.tier)
+  proved require if contest.best is some(best) { best.exact_orders() == orders }
   claim contest.spot == old contest.spot
-  claim contest.best is not none
+  claim contest.best is some(best) and best.exact_orders() == orders
 
   spot = contest.spot
   if bay.boxes_above(spot) == 0 {
@@ -113,6 +147,7 @@ fn Search.try_places(edit self, take bay: Bay, edit contest: Contest, penalty: I
 
   for place in promising_places(bay, spot) {
     if not contest.is_worth_trying(penalty + place.chance_of_move) { continue }
+    proof ideal.shift_keeps_orders(bay.layout(), spot.stack, spot.tier, place.stack)
     var next = bay
     _ = next.shift(spot.stack, place.stack)
     @try_places(next, edit contest, penalty + place.chance_of_move)
