@@ -46,6 +46,7 @@ spec fn is_earliest(layout: [[Batch]], batch: Batch) -> Bool {
 // The layout without the top box of stack `from`.
 pub spec fn lifted(layout: [[Batch]], from: Int) -> [[Batch]] {
   require has_box_at(layout, from, 0)
+  claim box_count(result) == box_count(layout) - 1
 
   layout.with_item_at(from, layout[from][..layout[from].size - 1])
 }
@@ -53,8 +54,83 @@ pub spec fn lifted(layout: [[Batch]], from: Int) -> [[Batch]] {
 // The layout with that box on stack `to` instead.
 pub spec fn shifted(layout: [[Batch]], from: Int, to: Int) -> [[Batch]] {
   require has_box_at(layout, from, 0), 0 <= to < layout.size, to != from
+  claim box_count(result) == box_count(layout)
 
   lifted(layout, from).with_item_at(to, layout[to] + [layout[from][layout[from].size - 1]])
 }
 
-pub spec fn box_count(layout: [[Batch]]) -> Int { layout.sum(stack => stack.size) }
+pub spec fn box_count(layout: [[Batch]]) -> Int {
+  claim result >= 0
+
+  layout.sum(stack => stack.size)
+}
+
+// The fewest extra lifts that any plan takes, added up over all the pickup orders. Each truck that
+// can come next is dug for by itself, so no choice can rely on which one comes after it.
+pub spec fn fewest_lifts(height: Int, layout: [[Batch]]) -> Int {
+  decreases (box_count(layout), 3, 0, 0)
+
+  fewest_in_stacks(height, layout, layout.size)
+}
+
+// The same, over the orders that begin in one of the first `stacks` stacks.
+pub spec fn fewest_in_stacks(height: Int, layout: [[Batch]], stacks: Int) -> Int {
+  require stacks <= layout.size
+  decreases (box_count(layout), 2, stacks, 0)
+
+  if stacks <= 0 { return 0 }
+  from = stacks - 1
+  fewest_in_stacks(height, layout, from) + fewest_in_stack(height, layout, from, layout[from].size)
+}
+
+// The same, over the orders that begin with one of the first `tiers` containers of a stack.
+pub spec fn fewest_in_stack(height: Int, layout: [[Batch]], from: Int, tiers: Int) -> Int {
+  decreases (box_count(layout), 1, tiers, 0)
+
+  if tiers <= 0 { return 0 }
+  tier = tiers - 1
+  fewest_in_stack(height, layout, from, tier)
+    + if is_due(layout, from, tier) { fewest_digging(height, layout, from, tier) } else { 0 }
+}
+
+// The same, over the orders that begin with this container.
+pub spec fn fewest_digging(height: Int, layout: [[Batch]], from: Int, tier: Int) -> Int {
+  require has_box_at(layout, from, tier)
+  decreases (box_count(layout), 0, layout[from].size, layout.size + 2)
+
+  if tier == layout[from].size - 1 { return fewest_lifts(height, lifted(layout, from)) }
+
+  // An accepted bay always has a place (see `Bay.places_aside`), so any large number would do.
+  if_stuck = orders_beginning(layout, from, tier) * box_count(layout)
+  fewest_among(height, layout, from, tier, layout.size) else if_stuck
+}
+
+// The same, if the top box goes to the best of the first `stacks` stacks. None if it fits on none.
+spec fn fewest_among(height: Int, layout: [[Batch]], from: Int, tier: Int, stacks: Int) -> Int? {
+  require is_buried(layout, from, tier)
+  decreases (box_count(layout), 0, layout[from].size, max(stacks, 0) + 1)
+
+  if stacks <= 0 { return none }
+  to = stacks - 1
+  others = fewest_among(height, layout, from, tier, to)
+  if not can_take(height, layout, from, to) { return others }
+  lifts = fewest_via(height, layout, from, tier, to)
+  min(lifts, others else lifts)
+}
+
+// The same, if the top box goes to stack `to`, which costs each of those orders a lift.
+pub spec fn fewest_via(height: Int, layout: [[Batch]], from: Int, tier: Int, to: Int) -> Int {
+  require is_buried(layout, from, tier), can_take(height, layout, from, to)
+  decreases (box_count(layout), 0, layout[from].size, 0)
+
+  orders_beginning(layout, from, tier)
+    + fewest_digging(height, shifted(layout, from, to), from, tier)
+}
+
+pub spec fn is_buried(layout: [[Batch]], from: Int, tier: Int) -> Bool {
+  has_box_at(layout, from, tier) and has_box_at(layout, from, tier + 1)
+}
+
+pub spec fn can_take(height: Int, layout: [[Batch]], from: Int, to: Int) -> Bool {
+  0 <= to < layout.size and to != from and layout[to].size < height
+}

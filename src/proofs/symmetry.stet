@@ -34,3 +34,229 @@ pub proof fn equivalent_orders(a: [[Batch]], b: [[Batch]]) {
 
   same_batches_same_orders(a, b)
 }
+
+// Stack `from_a` of one layout is stack `from_b` of the other, and has a box in this tier.
+spec fn are_same_dig(a: [[Batch]], b: [[Batch]], from_a: Int, from_b: Int, tier: Int) -> Bool {
+  are_equivalent(a, b)
+    and has_box_at(a, from_a, tier)
+    and has_box_at(b, from_b, tier)
+    and a[from_a] == b[from_b]
+}
+
+proof fn equivalence_is_mutual(a: [[Batch]], b: [[Batch]]) {
+  require are_equivalent(a, b)
+  claim are_equivalent(b, a) and box_count(a) == box_count(b)
+
+  same_sums(a, b, stack => stack.size)
+}
+
+proof fn same_earliest(a: [[Batch]], b: [[Batch]], batch: Batch) {
+  require are_equivalent(a, b)
+  claim is_earliest(a, batch) == is_earliest(b, batch)
+
+  prove every stack in a { stack.size == 0 or b.has(stack) }
+  prove every stack in b { stack.size == 0 or a.has(stack) }
+}
+
+// Making the same change to the same stack of each, without adding a box overall, keeps them so.
+proof fn lifts_keep_equivalence(a: [[Batch]], b: [[Batch]], from_a: Int, from_b: Int) {
+  require are_same_dig(a, b, from_a, from_b, 0)
+  claim are_equivalent(lifted(a, from_a), lifted(b, from_b))
+}
+
+proof fn shifts_keep_equivalence(
+  a: [[Batch]],
+  b: [[Batch]],
+  from_a: Int,
+  from_b: Int,
+  to_a: Int,
+  to_b: Int,
+) {
+  require are_same_dig(a, b, from_a, from_b, 0)
+  require 0 <= to_a < a.size, 0 <= to_b < b.size, to_a != from_a, to_b != from_b, a[to_a] == b[to_b]
+  claim are_equivalent(shifted(a, from_a, to_a), shifted(b, from_b, to_b))
+
+  lifts_keep_equivalence(a, b, from_a, from_b)
+}
+
+proof fn same_orders_beginning(a: [[Batch]], b: [[Batch]], from_a: Int, from_b: Int, tier: Int) {
+  require are_same_dig(a, b, from_a, from_b, tier)
+  claim orders_beginning(a, from_a, tier) == orders_beginning(b, from_b, tier)
+
+  equivalent_orders(
+    a.with_item_at(from_a, a[from_a].without(tier)),
+    b.with_item_at(from_b, b[from_b].without(tier)),
+  )
+}
+
+// The stack of `b` that stands for stack `to` of `a`.
+spec fn twin(a: [[Batch]], b: [[Batch]], from_a: Int, from_b: Int, to: Int) -> Int {
+  require are_same_dig(a, b, from_a, from_b, 1), 0 <= to < a.size, to != from_a
+  claim 0 <= result < b.size and result != from_b and b[result] == a[to]
+
+  proof has_twin(a, b, from_a, from_b, to)
+
+  range_list(0, b.size).find_where(at => at != from_b and b[at] == a[to]) else 0
+}
+
+proof fn has_twin(a: [[Batch]], b: [[Batch]], from_a: Int, from_b: Int, to: Int) {
+  require are_same_dig(a, b, from_a, from_b, 1), 0 <= to < a.size, to != from_a
+  claim any at in 0..b.size { at != from_b and b[at] == a[to] }
+
+  if a[to].size > 0 {
+    prove a.with_item_at(from_a, []).count_of(a[to]) > 0
+    prove b.with_item_at(from_b, []).count_of(a[to]) > 0
+  } else if a.size == b.size {
+    same_sums(a, b, stack => min(stack.size, 1))
+    prove a.sum(stack => min(stack.size, 1)) < a.size
+    prove any stack in b { stack.size == 0 }
+  } else {
+    // With a stack for each box, and two boxes on one of them, another is empty.
+    equivalence_is_mutual(a, b)
+    prove b.sum(stack => min(stack.size, 1)) < box_count(b)
+    prove any stack in b { stack.size == 0 }
+  }
+}
+
+// What `fewest_digging` is, while there's a box to move.
+pub proof fn digging_takes_best_place(height: Int, layout: [[Batch]], from: Int, tier: Int) {
+  require is_buried(layout, from, tier)
+
+  spec fewest = fewest_digging(height, layout, from, tier)
+  claim every to in 0..layout.size {
+    if can_take(height, layout, from, to) { fewest <= fewest_via(height, layout, from, tier, to) }
+  }
+
+  claim if any to in 0..layout.size { can_take(height, layout, from, to) } {
+    any to in 0..layout.size {
+      can_take(height, layout, from, to) and fewest == fewest_via(height, layout, from, tier, to)
+    }
+  } else {
+    fewest == orders_beginning(layout, from, tier) * box_count(layout)
+  }
+
+  among_takes_best_place(height, layout, from, tier, layout.size)
+}
+
+proof fn among_takes_best_place(height: Int, layout: [[Batch]], from: Int, tier: Int, stacks: Int) {
+  require is_buried(layout, from, tier), stacks >= 0
+
+  spec fewest = fewest_among(height, layout, from, tier, stacks)
+  claim every to in 0..stacks {
+    if can_take(height, layout, from, to) {
+      fewest is some(lifts) and lifts <= fewest_via(height, layout, from, tier, to)
+    }
+  }
+
+  claim if fewest is some(lifts) {
+    any to in 0..stacks {
+      can_take(height, layout, from, to) and lifts == fewest_via(height, layout, from, tier, to)
+    }
+  }
+
+  if stacks > 0 {
+    among_takes_best_place(height, layout, from, tier, stacks - 1)
+  }
+}
+
+proof fn equivalent_digging(
+  height: Int,
+  a: [[Batch]],
+  b: [[Batch]],
+  from_a: Int,
+  from_b: Int,
+  tier: Int,
+) {
+  require are_same_dig(a, b, from_a, from_b, tier)
+  decreases (box_count(a), 0, a[from_a].size, 1)
+  claim fewest_digging(height, a, from_a, tier) == fewest_digging(height, b, from_b, tier)
+
+  if tier == a[from_a].size - 1 {
+    lifts_keep_equivalence(a, b, from_a, from_b)
+    equivalent_lifts(height, lifted(a, from_a), lifted(b, from_b))
+  } else {
+    equivalence_is_mutual(a, b)
+    same_orders_beginning(a, b, from_a, from_b, tier)
+    digging_takes_best_place(height, a, from_a, tier)
+    digging_takes_best_place(height, b, from_b, tier)
+    places_have_twins(height, a, b, from_a, from_b, tier)
+    places_have_twins(height, b, a, from_b, from_a, tier)
+  }
+}
+
+proof fn places_have_twins(
+  height: Int,
+  a: [[Batch]],
+  b: [[Batch]],
+  from_a: Int,
+  from_b: Int,
+  tier: Int,
+) {
+  require are_same_dig(a, b, from_a, from_b, tier), tier < a[from_a].size - 1
+  decreases (box_count(a), 0, a[from_a].size, 0)
+  claim every to in 0..a.size {
+    if can_take(height, a, from_a, to) {
+      can_take(height, b, from_b, twin(a, b, from_a, from_b, to))
+        and fewest_via(height, a, from_a, tier, to)
+          == fewest_via(height, b, from_b, tier, twin(a, b, from_a, from_b, to))
+    }
+  } by {
+    other = twin(a, b, from_a, from_b, to)
+    same_orders_beginning(a, b, from_a, from_b, tier)
+    shifts_keep_equivalence(a, b, from_a, from_b, to, other)
+    equivalent_digging(
+      height,
+      shifted(a, from_a, to),
+      shifted(b, from_b, other),
+      from_a,
+      from_b,
+      tier,
+    )
+  }
+}
+
+// What a stack like this one adds to `fewest_lifts`, wherever it stands.
+spec fn fewest_for(height: Int, layout: [[Batch]], stack: [Batch]) -> Int {
+  from = layout.find(stack) else return 0
+  fewest_in_stack(height, layout, from, stack.size)
+}
+
+proof fn equivalent_stacks(height: Int, a: [[Batch]], b: [[Batch]]) {
+  require are_equivalent(a, b)
+  decreases (box_count(a), 1, 0, 0)
+  claim fewest_lifts(height, a) == a.sum(stack => fewest_for(height, b, stack))
+
+  prove every from in 0..a.size {
+    fewest_in_stack(height, a, from, a[from].size) == fewest_for(height, b, a[from])
+  } by {
+    prove a[from].size == 0 or b.has(a[from])
+    if b.find(a[from]) is some(other) {
+      prove every tier in 0..a[from].size {
+        is_due(a, from, tier) == is_due(b, other, tier)
+          and fewest_digging(height, a, from, tier) == fewest_digging(height, b, other, tier)
+      } by {
+        same_earliest(a, b, a[from][tier])
+        equivalent_digging(height, a, b, from, other, tier)
+      }
+
+      prove every tiers in 0..=a[from].size {
+        fewest_in_stack(height, a, from, tiers) == fewest_in_stack(height, b, other, tiers)
+      }
+    }
+  }
+
+  prove every stacks in 0..=a.size {
+    fewest_in_stacks(height, a, stacks) == a[..stacks].sum(stack => fewest_for(height, b, stack))
+  }
+}
+
+pub proof fn equivalent_lifts(height: Int, a: [[Batch]], b: [[Batch]]) {
+  require are_equivalent(a, b)
+  decreases (box_count(a), 2, 0, 0)
+  claim fewest_lifts(height, a) == fewest_lifts(height, b)
+
+  equivalence_is_mutual(a, b)
+  equivalent_stacks(height, a, b)
+  equivalent_stacks(height, b, b)
+  same_sums(a, b, stack => fewest_for(height, b, stack))
+}
