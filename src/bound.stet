@@ -1,6 +1,9 @@
 // A lower bound on the extra lifts, which lets the search skip hopeless places. Whatever the crane
 // does, a box has to be moved at least once if a container under it leaves first.
 import ./bay { Batch, Bay, Container, Spot }
+import ./ideal
+
+part proofs/bound
 
 // Bounds count in these parts of a lift. It's divisible by 1 to 11, so the bound is exact for a
 // full bay and an arrival. Beyond that it would round down, which is still safe.
@@ -8,6 +11,8 @@ pub const parts_per_lift = 27_720
 
 // The chance, in parts, that a box of this batch has to be moved off the containers under it.
 pub fn chance_of_move(under: [Container], batch: Batch) -> Int {
+  claim result == exact_chance(under.map(container => container.batch), batch)
+
   if under.any(container => container.batch < batch) { return parts_per_lift }
   peers = under.count(container => container.batch == batch)
   parts_per_lift * peers / (peers + 1)
@@ -16,11 +21,48 @@ pub fn chance_of_move(under: [Container], batch: Batch) -> Int {
 // The expected number of boxes, in parts, that have to be moved at least once, now that a truck has
 // come for the container at `spot`.
 pub fn least_lifts(bay: Bay, spot: Spot) -> Int {
+  proved require bay.is_due(spot)
+  spec layout = bay.layout()
+  claim result == digging_bound(layout, spot.stack, spot.tier)
+
   var parts = bay.boxes_above(spot) * parts_per_lift
+  spec left = layout.with_item_at(spot.stack, layout[spot.stack][..spot.tier])
   for at, stack in bay.stacks {
+    invariant parts == bay.boxes_above(spot) * parts_per_lift + layout_bound(left[..at])
+
     staying = if at == spot.stack { spot.tier } else { stack.size }
-    for tier in 0..staying { parts += chance_of_move(stack[..tier], stack[tier].batch) }
+    spec before = parts
+    for tier in 0..staying {
+      invariant parts == before + stack_bound(layout[at][..tier])
+
+      parts += chance_of_move(stack[..tier], stack[tier].batch)
+    }
   }
 
   parts
+}
+
+// The same bounds, for claims. `bound_is_safe` proves that no plan takes fewer lifts.
+pub spec fn digging_bound(layout: [[Batch]], from: Int, tier: Int) -> Int {
+  require ideal.has_box_at(layout, from, tier)
+
+  (layout[from].size - 1 - tier) * parts_per_lift
+    + layout_bound(layout.with_item_at(from, layout[from][..tier]))
+}
+
+spec fn layout_bound(layout: [[Batch]]) -> Int { layout.sum(stack => stack_bound(stack)) }
+
+spec fn stack_bound(stack: [Batch]) -> Int {
+  claim 0 <= result <= stack.size * parts_per_lift
+
+  top = stack.last() else return 0
+  under = stack[..stack.size - 1]
+  stack_bound(under) + exact_chance(under, top)
+}
+
+pub spec fn exact_chance(under: [Batch], batch: Batch) -> Int {
+  claim 0 <= result <= parts_per_lift
+
+  if any other in under { other < batch } { return parts_per_lift }
+  parts_per_lift * under.count_of(batch) / (under.count_of(batch) + 1)
 }

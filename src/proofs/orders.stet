@@ -103,7 +103,7 @@ pub proof fn orders_add_up(layout: [[Batch]]) {
 }
 
 // The batch that's due, and the number of orders that begin with each of its containers.
-spec fn earliest_in(layout: [[Batch]]) -> Batch {
+pub spec fn earliest_in(layout: [[Batch]]) -> Batch {
   claim is_earliest(layout, result)
   claim if box_count(layout) > 0 {
     any stack in layout { stack.has(result) }
@@ -112,7 +112,7 @@ spec fn earliest_in(layout: [[Batch]]) -> Batch {
   lowest(layout.flat_map(stack => stack))
 }
 
-spec fn share_in(layout: [[Batch]]) -> Int {
+pub spec fn share_in(layout: [[Batch]]) -> Int {
   claim if box_count(layout) > 0 { is_share(layout, earliest_in(layout), result) }
 
   from = layout.find_where(stack => stack.has(earliest_in(layout))) else return 0
@@ -136,7 +136,7 @@ spec fn is_share(layout: [[Batch]], earliest: Batch, share: Int) -> Bool {
     and pickup_orders(layout) == share * batch_size(layout, earliest)
 }
 
-proof fn due_has_share(layout: [[Batch]], from: Int, tier: Int, earliest: Batch, share: Int) {
+pub proof fn due_has_share(layout: [[Batch]], from: Int, tier: Int, earliest: Batch, share: Int) {
   require is_share(layout, earliest, share), has_box_at(layout, from, tier)
   claim is_due(layout, from, tier) == (layout[from][tier] == earliest)
   claim if is_due(layout, from, tier) { orders_beginning(layout, from, tier) == share }
