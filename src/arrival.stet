@@ -22,7 +22,7 @@ pub fn advise(edit search: Search, bay: Bay, batch: Batch) -> Advice {
   }
 
   claim if result is :put_on(best, choices) {
-    every choice in choices { best.odds.total_lifts() <= choice.odds.total_lifts() }
+    every choice in choices { best.odds.exact_lifts() <= choice.odds.exact_lifts() }
   }
 
   if bay.stacks.all(stack => stack.size == bay.height) { return :turn_away(:bay_is_full) }

@@ -14,7 +14,11 @@ pub type Stack = List<Container>
 pub fn batches(stack: Stack) -> List<Batch> { stack.map(container => container.batch) }
 
 // Stacks that are alike are equally good places for a box.
-pub fn are_alike(a: Stack, b: Stack) -> Bool { batches(a) == batches(b) }
+pub fn are_alike(a: Stack, b: Stack) -> Bool {
+  claim result == (a.map(container => container.batch) == b.map(container => container.batch))
+
+  batches(a) == batches(b)
+}
 
 pub data Spot { stack: Size, tier: Size }
 
@@ -136,6 +140,9 @@ pub fn Bay.places_aside(self, spot: Spot) -> List<Size> {
   // The crane is never stuck.
   claim result.size > 0
   claim every to in result { to != spot.stack and @has_room_on(to) }
+  claim every to in 0..@stacks.size {
+    if to != spot.stack and @has_room_on(to) { result.has(to) }
+  }
 
   // The spot's slack counts more free slots than its own stack has, so another stack has one.
   prove leaving_before(@stacks, @at(spot).batch) == 0

@@ -23,9 +23,23 @@ pub spec fn Odds.exact_orders(self) -> Int { @counts.sum() }
 
 // The extra lifts of all the orders together. Divided by `orders`, it's the expected number.
 pub fn Odds.total_lifts(self) -> Int {
+  claim result == @exact_lifts()
+
   var total = 0
-  for lifts, count in @counts { total += lifts * count }
+  for lifts, count in @counts {
+    invariant total == lifts_in(@counts[..lifts])
+
+    total += lifts * count
+  }
+
   total
+}
+
+pub spec fn Odds.exact_lifts(self) -> Int { lifts_in(@counts) }
+
+spec fn lifts_in(counts: [Int]) -> Int {
+  last = counts.last() else return 0
+  lifts_in(counts[..counts.size - 1]) + (counts.size - 1) * last
 }
 
 // Adds the orders that begin with another truck.
@@ -35,17 +49,41 @@ pub fn Odds.add(edit self, other: Odds) {
   }
 
   claim @exact_orders() == (old self).exact_orders() + other.exact_orders()
+  claim @exact_lifts() == (old self).exact_lifts() + other.exact_lifts()
 
   if @counts.size < other.counts.size { @counts.grow_to(other.counts.size, 0) }
   for lifts, count in other.counts { @counts[lifts] += count }
+  proof lifts_add_up((old self).counts, other.counts, @counts)
+}
+
+proof fn lifts_add_up(a: [Int], b: [Int], both: [Int]) {
+  require both.size == max(a.size, b.size)
+  require every at, count in both { count == (a.get(at) else 0) + (b.get(at) else 0) }
+  claim lifts_in(both) == lifts_in(a) + lifts_in(b)
+
+  size = both.size - 1
+  if size >= 0 {
+    lifts_add_up(a[..min(a.size, size)], b[..min(b.size, size)], both[..size])
+  }
 }
 
 // The same orders, each with some more lifts.
 pub fn Odds.plus_lifts(self, more: Size) -> Odds {
   claim every lifts: Size { result.count(lifts) == @count(lifts - more) }
   claim result.exact_orders() == @exact_orders()
+  claim result.exact_lifts() == @exact_lifts() + more * @exact_orders()
 
+  proof lifts_move_up(List.filled(more, 0), @counts)
   Odds { counts: List.filled(more, 0) + @counts }
+}
+
+proof fn lifts_move_up(zeros: [Int], counts: [Int]) {
+  require every zero in zeros { zero == 0 }
+  claim lifts_in(zeros + counts) == lifts_in(counts) + zeros.size * counts.sum()
+
+  prove lifts_in(zeros) == 0
+
+  if counts.size > 0 { lifts_move_up(zeros, counts[..counts.size - 1]) }
 }
 
 // Compares two plans for the same orders. The fewer expected lifts win, and in a tie, the lesser
@@ -53,9 +91,9 @@ pub fn Odds.plus_lifts(self, more: Size) -> Odds {
 // which is why the best plan can be put together from the best plans of its parts.
 pub fn Odds.is_better_than(self, other: Odds) -> Bool {
   claim if result {
-    @total_lifts() <= other.total_lifts()
+    @exact_lifts() <= other.exact_lifts()
   } else {
-    @total_lifts() >= other.total_lifts()
+    @exact_lifts() >= other.exact_lifts()
   }
 
   if @total_lifts() != other.total_lifts() { return @total_lifts() < other.total_lifts() }

@@ -6,9 +6,37 @@ import ./bound { parts_per_lift }
 import ./ideal
 import ./odds { Odds }
 
+part proofs/search
+
 // Remembers the bays that it has solved.
 pub type Search { solved: Map<Shape, Odds> }
-  claim every shape, odds in @solved { odds.exact_orders() == ideal.pickup_orders(shape.stacks) }
+  claim every shape, odds in @solved { ideal_odds(odds, shape.height, shape.stacks) }
+
+// The odds are out of just as many orders as the trucks can come in, and their lifts add up to the
+// fewest that any plan takes.
+pub spec fn ideal_odds(odds: Odds, height: Int, layout: [[Batch]]) -> Bool {
+  odds.exact_orders() == ideal.pickup_orders(layout)
+    and odds.exact_lifts() == ideal.fewest_lifts(height, layout)
+}
+
+// The terms of `ideal`, for the container at a spot.
+pub spec fn orders_at(bay: Bay, spot: Spot) -> Int {
+  require bay.is_due(spot)
+
+  ideal.orders_beginning(bay.layout(), spot.stack, spot.tier)
+}
+
+pub spec fn fewest_at(bay: Bay, spot: Spot) -> Int {
+  require bay.is_due(spot)
+
+  ideal.fewest_digging(bay.height, bay.layout(), spot.stack, spot.tier)
+}
+
+spec fn fewest_via(bay: Bay, spot: Spot, to: Int) -> Int {
+  require bay.is_due(spot), bay.boxes_above(spot) > 0, to != spot.stack, bay.has_room_on(to)
+
+  ideal.fewest_via(bay.height, bay.layout(), spot.stack, spot.tier, to)
+}
 
 // All that a bay's odds depend on. The containers' names and the order of the stacks don't matter.
 type Shape { height: Int, stacks: List<List<Batch>> }
@@ -27,28 +55,34 @@ pub fn Search.new() -> Search { Search { solved: Map() } }
 
 // The odds of emptying the bay, before the next truck is known.
 pub fn Search.odds(edit self, bay: Bay) -> Odds {
-  // The odds are out of just as many orders as the trucks can come in.
-  claim result.exact_orders() == ideal.pickup_orders(bay.layout())
+  claim ideal_odds(result, bay.height, bay.layout())
 
   spec layout = bay.layout()
   proof ideal.orders_add_up(layout)
+  proof ideal.no_boxes_no_lifts(bay.height, layout)
   if bay.size() == 0 { return Odds.of_empty_bay() }
   if without_spare_stacks(bay) is some(narrower) {
     proof ideal.equivalent_orders(narrower.layout(), layout)
+    proof ideal.equivalent_lifts(bay.height, narrower.layout(), layout)
     return @odds(narrower)
   }
 
   shape = Shape.of(bay)
   proof ideal.equivalent_orders(shape.stacks, layout)
+  proof ideal.equivalent_lifts(bay.height, shape.stacks, layout)
   if @solved.get(shape) is some(known) { return known }
 
   var odds = Odds.zero()
   for from, stack in bay.stacks {
     invariant odds.exact_orders() == ideal.orders_in_stacks(layout, from)
+    invariant odds.exact_lifts() == ideal.fewest_in_stacks(bay.height, layout, from)
 
     for tier in 0..stack.size {
       invariant odds.exact_orders()
         == ideal.orders_in_stacks(layout, from) + ideal.orders_in_stack(layout, from, tier)
+      invariant odds.exact_lifts()
+        == ideal.fewest_in_stacks(bay.height, layout, from)
+          + ideal.fewest_in_stack(bay.height, layout, from, tier)
 
       spot = Spot { stack: from, tier }
       if bay.is_due(spot) { odds.add(@dig(bay, spot)) }
@@ -63,10 +97,16 @@ pub fn Search.odds(edit self, bay: Bay) -> Odds {
 pub fn Search.best_place(edit self, bay: Bay, spot: Spot) -> Size {
   proved require bay.is_due(spot) and bay.boxes_above(spot) > 0
   claim result != spot.stack and bay.has_room_on(result)
+  claim fewest_via(bay, spot, result) == fewest_at(bay, spot)
 
   places = distinct_places(bay, spot)
   var best = places[0], best_odds = @dig_via(bay, spot, best)
-  for to in places[1..] {
+  for at, to in places[1..] {
+    invariant places.has(best) and best_odds.exact_lifts() == fewest_via(bay, spot, best)
+    invariant every tried in places[..at + 1] {
+      best_odds.exact_lifts() <= fewest_via(bay, spot, tried)
+    }
+
     odds = @dig_via(bay, spot, to)
     if odds.is_better_than(best_odds) {
       best = to
@@ -95,7 +135,8 @@ fn without_spare_stacks(bay: Bay) -> Bay? {
 // The odds of emptying the bay, now that a truck has come for the container at `spot`.
 fn Search.dig(edit self, bay: Bay, spot: Spot) -> Odds {
   proved require bay.is_due(spot)
-  claim result.exact_orders() == ideal.orders_beginning(bay.layout(), spot.stack, spot.tier)
+  claim result.exact_orders() == orders_at(bay, spot)
+  claim result.exact_lifts() == fewest_at(bay, spot)
 
   var contest = Contest { spot, lifts: bay.boxes_above(spot), least: bound.least_lifts(bay, spot) }
   @try_places(bay, edit contest, 0)
@@ -106,7 +147,9 @@ fn Search.dig(edit self, bay: Bay, spot: Spot) -> Odds {
 fn Search.dig_via(edit self, take bay: Bay, spot: Spot, to: Size) -> Odds {
   proved require bay.is_due(spot) and bay.boxes_above(spot) > 0
   proved require to != spot.stack and bay.has_room_on(to)
+  claim result.exact_lifts() == fewest_via(old bay, spot, to)
 
+  proof ideal.shift_keeps_orders(bay.layout(), spot.stack, spot.tier, to)
   _ = bay.shift(spot.stack, to)
   @dig(bay, spot).plus_lifts(1)
 }
@@ -119,6 +162,12 @@ type Contest { spot: Spot, lifts: Size, least: Int, best: Odds? = none }
 // meet `least` all move the same boxes once each, so they have the same odds. Any other tie has to
 // be searched, since it may have a milder worst case.
 fn Contest.is_worth_trying(self, penalty: Int) -> Bool {
+  // A way is only skipped if the best so far is as good as it could be.
+  claim if not result and penalty >= 0 {
+    @best is some(found)
+      and found.exact_lifts() * parts_per_lift <= (@least + penalty) * found.exact_orders()
+  }
+
   best = @best else return true
   excess = best.total_lifts() * parts_per_lift - @least * best.orders()
   excess > 0 and excess >= penalty * best.orders()
@@ -131,23 +180,46 @@ fn Search.try_places(edit self, take bay: Bay, edit contest: Contest, penalty: I
 
   // No sum of penalties overflows, since a list has at most 2^48 items.
   proved require 0 <= penalty <= ((1 << 48) - bay.boxes_above(contest.spot)) * parts_per_lift
-  spec orders =
-    ideal.orders_beginning((old bay).layout(), (old contest).spot.stack, (old contest).spot.tier)
-  proved require if contest.best is some(best) { best.exact_orders() == orders }
-  claim contest.spot == old contest.spot
+  proved require contest.has_reached(bay, penalty)
+  claim contest.is_same_as(old contest)
+
+  // The best of these ways becomes the contest's best, unless that was already as good.
+  spec orders = orders_at(old bay, (old contest).spot)
+  spec fewest = (old contest).lifts_made(old bay) * orders + fewest_at(old bay, (old contest).spot)
   claim contest.best is some(best) and best.exact_orders() == orders
+  claim contest.best_lifts(fewest) == min((old contest).best_lifts(fewest), fewest)
 
   spot = contest.spot
   if bay.boxes_above(spot) == 0 {
+    prove bay.layout()[spot.stack].without(spot.tier) == bay.layout()[spot.stack][..spot.tier]
     _ = bay.hand_over(spot.stack)
     odds = @odds(bay).plus_lifts(contest.lifts)
     if contest.best is not some(best) or odds.is_better_than(best) { contest.best = odds }
     return
   }
 
-  for place in promising_places(bay, spot) {
+  places = promising_places(bay, spot)
+  for at, place in places {
+    invariant contest.is_same_as(old contest)
+    invariant if contest.best is some(best) {
+      best.exact_orders() == orders
+    } else {
+      at == 0 and (old contest).best is none
+    }
+
+    invariant if (old contest).best is some(first) {
+      contest.best_lifts(fewest) <= first.exact_lifts()
+    }
+
+    invariant contest.best_lifts(fewest) >= min((old contest).best_lifts(fewest), fewest)
+    invariant every tried in places[..at] {
+      if fewest_via(bay, spot, tried.stack) == fewest_at(bay, spot) {
+        contest.best_lifts(fewest) <= fewest
+      }
+    }
+
+    proof penalty_is_sure(bay, contest, penalty, place)
     if not contest.is_worth_trying(penalty + place.chance_of_move) { continue }
-    proof ideal.shift_keeps_orders(bay.layout(), spot.stack, spot.tier, place.stack)
     var next = bay
     _ = next.shift(spot.stack, place.stack)
     @try_places(next, edit contest, penalty + place.chance_of_move)
@@ -160,11 +232,17 @@ fn distinct_places(bay: Bay, spot: Spot) -> List<Size> {
   claim result.size > 0
   claim every to in result { to != spot.stack and bay.has_room_on(to) }
 
+  claim has_best_place(bay, spot, result)
+
   var places = List<Size>()
-  for to in bay.places_aside(spot) {
+  open = bay.places_aside(spot)
+  for at, to in open {
+    invariant every seen in open[..at] { has_alike(bay, places, seen) }
+
     if not places.any(other => are_alike(bay.stacks[other], bay.stacks[to])) { places.push(to) }
   }
 
+  proof one_of_each_is_enough(bay, spot, places)
   places
 }
 
@@ -177,7 +255,8 @@ fn promising_places(bay: Bay, spot: Spot) -> List<Place> {
   proved require bay.is_due(spot) and bay.boxes_above(spot) > 0
   claim result.size > 0
   claim every place in result { place.stack != spot.stack and bay.has_room_on(place.stack) }
-  claim every place in result { 0 <= place.chance_of_move <= parts_per_lift }
+  claim every place in result { is_priced(bay, spot, place) }
+  claim has_best_place(bay, spot, result.map(place => place.stack))
 
   top = bay.at(Spot { ..spot, tier: spot.tier + bay.boxes_above(spot) })
   places = distinct_places(bay, spot).map(to => {

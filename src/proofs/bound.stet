@@ -124,6 +124,6 @@ proof fn layout_bound_is_safe(height: Int, layout: [[Batch]]) {
     safe_in_stacks(height, layout, layout.size)
   } else {
     no_more_than_every_box(layout)
-    prove every stacks in 0..=layout.size { ideal.fewest_in_stacks(height, layout, stacks) == 0 }
+    ideal.no_boxes_no_lifts(height, layout)
   }
 }

@@ -215,6 +215,32 @@ proof fn places_have_twins(
   }
 }
 
+// Two stacks that are alike are equally good places for a box.
+pub proof fn alike_places(
+  height: Int,
+  layout: [[Batch]],
+  from: Int,
+  tier: Int,
+  to: Int,
+  other: Int,
+) {
+  require is_buried(layout, from, tier),
+    can_take(height, layout, from, to),
+    can_take(height, layout, from, other)
+  require layout[to] == layout[other]
+  claim fewest_via(height, layout, from, tier, to) == fewest_via(height, layout, from, tier, other)
+
+  shifts_keep_equivalence(layout, layout, from, from, to, other)
+  equivalent_digging(
+    height,
+    shifted(layout, from, to),
+    shifted(layout, from, other),
+    from,
+    from,
+    tier,
+  )
+}
+
 // What a stack like this one adds to `fewest_lifts`, wherever it stands.
 spec fn fewest_for(height: Int, layout: [[Batch]], stack: [Batch]) -> Int {
   from = layout.find(stack) else return 0
@@ -259,4 +285,10 @@ pub proof fn equivalent_lifts(height: Int, a: [[Batch]], b: [[Batch]]) {
   equivalent_stacks(height, a, b)
   equivalent_stacks(height, b, b)
   same_sums(a, b, stack => fewest_for(height, b, stack))
+}
+
+pub proof fn no_boxes_no_lifts(height: Int, layout: [[Batch]]) {
+  claim if box_count(layout) == 0 { fewest_lifts(height, layout) == 0 } by {
+    prove every stacks in 0..=layout.size { fewest_in_stacks(height, layout, stacks) == 0 }
+  }
 }
