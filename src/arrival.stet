@@ -1,7 +1,8 @@
 // Chooses a stack for the next arrival, which is taken in before the next truck comes.
 import ./bay { Batch, Bay, Container, are_alike, batches }
+import ./ideal
 import ./odds { Odds }
-import ./search { Search }
+import ./search { Search, ideal_odds }
 
 // The odds of emptying the bay, with the arrival on this stack.
 pub data Choice { stack: Size, odds: Odds }
@@ -22,7 +23,20 @@ pub fn advise(edit search: Search, bay: Bay, batch: Batch) -> Advice {
   }
 
   claim if result is :put_on(best, choices) {
-    every choice in choices { best.odds.exact_lifts() <= choice.odds.exact_lifts() }
+    every choice in choices {
+      is_weighed(bay, batch, choice) and best.odds.exact_lifts() <= choice.odds.exact_lifts()
+    }
+  }
+
+  // No plan that begins with another stack has a lower total, and all are over as many orders.
+  claim if result is :put_on(best, _) {
+    every at in 0..bay.stacks.size {
+      other = ideal.received(bay.layout(), at, batch)
+      if bay.has_room_on(at) {
+        best.odds.exact_orders() == ideal.pickup_orders(other)
+          and best.odds.exact_lifts() <= ideal.fewest_lifts(bay.height, other)
+      }
+    }
   }
 
   if bay.stacks.all(stack => stack.size == bay.height) { return :turn_away(:bay_is_full) }
@@ -31,16 +45,31 @@ pub fn advise(edit search: Search, bay: Bay, batch: Batch) -> Advice {
   choices = weigh_stacks(edit search, bay, batch)
   var best = choices[0]
   for choice in choices {
+    invariant choices.has(best)
+
     if choice.odds.is_better_than(best.odds) { best = choice }
+  }
+
+  prove is_weighed(bay, batch, best)
+  prove every at in 0..bay.stacks.size {
+    best.odds.exact_orders() == ideal.pickup_orders(ideal.received(bay.layout(), at, batch))
+  } by {
+    ideal.arrivals_compare(bay.height, bay.layout(), batch, best.stack, at)
   }
 
   :put_on(best, choices)
 }
 
+// The stack has room, and the odds are those of the bay with the arrival on it.
+spec fn is_weighed(bay: Bay, batch: Batch, choice: Choice) -> Bool {
+  bay.has_room_on(choice.stack)
+    and ideal_odds(choice.odds, bay.height, ideal.received(bay.layout(), choice.stack, batch))
+}
+
 // A choice for each stack that has room, in order.
 fn weigh_stacks(edit search: Search, bay: Bay, batch: Batch) -> List<Choice> {
   proved require bay.can_spare_slot(batch)
-  claim every choice in result { bay.has_room_on(choice.stack) }
+  claim every choice in result { is_weighed(bay, batch, choice) }
   claim every at in 0..bay.stacks.size {
     if bay.has_room_on(at) {
       any choice in result { choice.stack == at }
@@ -51,6 +80,7 @@ fn weigh_stacks(edit search: Search, bay: Bay, batch: Batch) -> List<Choice> {
   for at, stack in bay.stacks {
     if not bay.has_room_on(at) { continue }
     if choices.first_where(choice => are_alike(bay.stacks[choice.stack], stack)) is some(twin) {
+      proof ideal.arrivals_compare(bay.height, bay.layout(), batch, twin.stack, at)
       choices.push(Choice { stack: at, odds: twin.odds })
       continue
     }

@@ -131,7 +131,11 @@ pub fn Bay.is_due(self, spot: Spot) -> Bool {
 
 pub fn Bay.at(self, spot: Spot) -> read Container { @stacks[spot.stack][spot.tier] }
 
-pub fn Bay.boxes_above(self, spot: Spot) -> Int { @stacks[spot.stack].size - 1 - spot.tier }
+pub fn Bay.boxes_above(self, spot: Spot) -> Int {
+  require spot.stack < @stacks.size
+
+  @stacks[spot.stack].size - 1 - spot.tier
+}
 
 // The stacks that can take the box from the top of the spot's stack.
 pub fn Bay.places_aside(self, spot: Spot) -> List<Size> {
@@ -230,6 +234,8 @@ pub fn Bay.receive(edit self, arrival: Container, to: Size) {
   claim every at in 0..@stacks.size {
     if at != to { @stacks[at] == (old @stacks)[at] }
   }
+
+  claim @layout() == ideal.received((old self).layout(), to, arrival.batch)
 
   @stacks[to].push(arrival)
 }

@@ -59,6 +59,13 @@ pub spec fn shifted(layout: [[Batch]], from: Int, to: Int) -> [[Batch]] {
   lifted(layout, from).with_item_at(to, layout[to] + [layout[from][layout[from].size - 1]])
 }
 
+// The layout with an arrival of this batch on stack `to`.
+pub spec fn received(layout: [[Batch]], to: Int, batch: Batch) -> [[Batch]] {
+  require 0 <= to < layout.size
+
+  layout.with_item_at(to, layout[to] + [batch])
+}
+
 pub spec fn box_count(layout: [[Batch]]) -> Int {
   claim result >= 0
 

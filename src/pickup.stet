@@ -1,6 +1,7 @@
 // Serves a truck that has come. It's told of that truck alone, so it can't rely on a later one.
 import ./bay { Bay, Container, Spot, copies }
-import ./search { Search }
+import ./ideal
+import ./search { Search, fewest_at, orders_at }
 
 // The moves are the extra lifts, in order. They all start from the container's own stack.
 pub data Pickup { container: Container, from: Size, moves: List<Move> }
@@ -19,9 +20,14 @@ pub fn serve(edit search: Search, edit bay: Bay, name: Str) -> Pickup {
   // The crane can make the listed lifts, and they turn the old bay into the new one.
   claim if succeeds { leads_to(result, old bay, bay) }
 
-  // The extra lifts are just the boxes that were above the container, which was due.
+  // The extra lifts are just the boxes that were above the container, which was due, and no other
+  // places for them would lead to fewer lifts.
   claim if succeeds {
-    any spot: Spot { (old bay).is_due(spot) and digs_out(result, old bay, spot) }
+    any spot: Spot {
+      (old bay).is_due(spot)
+        and digs_out(result, old bay, spot)
+        and is_best(result, old bay, spot, bay)
+    }
   }
 
   if bay.due().first_where(spot => bay.at(spot).name == name) is some(spot) {
@@ -36,7 +42,7 @@ pub fn serve(edit search: Search, edit bay: Bay, name: Str) -> Pickup {
 fn dig_out(edit search: Search, edit bay: Bay, spot: Spot) -> Pickup {
   proved require bay.is_due(spot)
   spec stack = (old bay).stacks[spot.stack]
-  claim digs_out(result, old bay, spot)
+  claim digs_out(result, old bay, spot) and is_best(result, old bay, spot, bay)
   claim leads_to(result, old bay, bay)
   claim has_left(result.container, old bay, bay)
 
@@ -47,11 +53,16 @@ fn dig_out(edit search: Search, edit bay: Bay, spot: Spot) -> Pickup {
     invariant every at, move in moves { move.container == stack[stack.size - 1 - at] }
     invariant bay.height == (old bay).height
     invariant replay(old bay, spot.stack, moves) is some(stacks) and stacks == bay.stacks
+    invariant orders_at(bay, spot) == orders_at(old bay, spot)
+    invariant moves.size * orders_at(old bay, spot) + fewest_at(bay, spot)
+      == fewest_at(old bay, spot)
 
     to = search.best_place(bay, spot)
+    proof ideal.shift_keeps_orders(bay.layout(), spot.stack, spot.tier, to)
     moves.push(Move { container: bay.shift(spot.stack, to), to })
   }
 
+  prove bay.layout()[spot.stack].without(spot.tier) == bay.layout()[spot.stack][..spot.tier]
   Pickup { container: bay.hand_over(spot.stack), from: spot.stack, moves }
 }
 
@@ -72,6 +83,17 @@ spec fn digs_out(pickup: Pickup, bay: Bay, spot: Spot) -> Bool {
     and pickup.container == stack[spot.tier]
     and pickup.moves.size == stack.size - 1 - spot.tier
     and every at, move in pickup.moves { move.container == stack[stack.size - 1 - at] }
+}
+
+// These moves, and the best plan for what's left, are the best plan for the orders that begin with
+// this truck.
+spec fn is_best(pickup: Pickup, before: Bay, spot: Spot, after: Bay) -> Bool {
+  require before.is_due(spot)
+
+  orders = ideal.pickup_orders(after.layout())
+  orders == orders_at(before, spot)
+    and pickup.moves.size * orders + ideal.fewest_lifts(after.height, after.layout())
+      == fewest_at(before, spot)
 }
 
 // After the moves, the container is on top of its stack, and lifting it off leaves `after`.

@@ -292,3 +292,16 @@ pub proof fn no_boxes_no_lifts(height: Int, layout: [[Batch]]) {
     prove every stacks in 0..=layout.size { fewest_in_stacks(height, layout, stacks) == 0 }
   }
 }
+
+// An arrival leaves as many orders wherever it's put, and stacks that are alike are equally good.
+pub proof fn arrivals_compare(height: Int, layout: [[Batch]], batch: Batch, to: Int, other: Int) {
+  require 0 <= to < layout.size, 0 <= other < layout.size
+
+  spec a = received(layout, to, batch)
+  spec b = received(layout, other, batch)
+  claim pickup_orders(a) == pickup_orders(b)
+  claim if layout[to] == layout[other] { fewest_lifts(height, a) == fewest_lifts(height, b) }
+
+  same_batches_same_orders(a, b)
+  if layout[to] == layout[other] { equivalent_lifts(height, a, b) }
+}
