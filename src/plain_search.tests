@@ -28,17 +28,42 @@ pub fn PlainSearch.counts(edit self, layout: Layout) -> List<Int> {
 }
 
 fn PlainSearch.dig(edit self, take stacks: Layout, from: Int, tier: Int) -> List<Int> {
-  top = stacks[from].pop() else panic("the container is there")
-  if stacks[from].size == tier { return @counts(stacks) }
+  if stacks[from].size > tier + 1 { return @best_move(stacks, from, tier).counts }
+  _ = stacks[from].pop()
+  @counts(stacks)
+}
 
-  var plans = List<List<Int>>()
+// A stack for a box, and the counts if it's put there.
+pub data Plan { stack: Int, counts: List<Int> }
+
+// Where the top box goes, when a truck has come for this tier of stack `from`.
+pub fn PlainSearch.best_move(edit self, take stacks: Layout, from: Int, tier: Int) -> Plan {
+  top = stacks[from].pop() else panic("there's a box to move")
+  var plans = List<Plan>()
   for to in 0..stacks.size {
     if to == from or stacks[to].size == @height { continue }
     var next = stacks
     next[to].push(top)
-    plans.push([0] + @dig(next, from, tier))
+    plans.push(Plan { stack: to, counts: [0] + @dig(next, from, tier) })
   }
 
-  plans.min_by(counts => (model.total(counts), counts.size, counts.reversed()))
+  best_of(plans)
+}
+
+// A plan for each stack that has room for an arrival.
+pub fn PlainSearch.arrival_plans(edit self, layout: Layout, batch: Int) -> List<Plan> {
+  var plans = List<Plan>()
+  for to in 0..layout.size {
+    var next = layout
+    next[to].push(batch)
+    if next[to].size <= @height { plans.push(Plan { stack: to, counts: @counts(next) }) }
+  }
+
+  plans
+}
+
+// The fewest lifts, then the mildest worst case, then the first stack.
+pub fn best_of(plans: [Plan]) -> Plan {
+  plans.min_by(plan => (model.total(plan.counts), plan.counts.size, plan.counts.reversed()))
     else panic("the crane is stuck")
 }

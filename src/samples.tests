@@ -18,6 +18,16 @@ pub fn bay_of(height: Int, layout: Layout) -> Bay {
   Bay.new(height, stacks)
 }
 
+// The file that describes these stacks.
+pub fn text_of(height: Int, stacks: [List<Container>]) -> Text {
+  var text = "height {height}\n"
+  for stack in stacks {
+    text.add("stack {stack.map(container => "{container.name}:{container.batch}").join(" ")}\n")
+  }
+
+  text
+}
+
 // Every way to fill some stacks with up to `most` containers of batches 1 to 3.
 pub fn all_layouts(height: Int, stacks: Int, most: Int) -> List<Layout> {
   var layouts: List<Layout> = [List.filled(stacks, List<Int>())]
