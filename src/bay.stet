@@ -41,6 +41,16 @@ pub fn Bay.new(height: Height, stacks: [Stack]) -> Bay {
 
   claim if succeeds { result.height == height and result.stacks == stacks }
 
+  // A refusal names a stack or a container that's really at fault.
+  claim if fails Flaw.too_tall(at) { at < stacks.size and stacks[at].size > height }
+  claim if fails Flaw.trapped(named) {
+    any stack in stacks {
+      any tier in 0..stack.size {
+        stack[tier] == named and exact_slack(height, stacks, named.batch, tier) < 0
+      }
+    }
+  }
+
   if stacks.find_where(stack => stack.size > height) is some(at) { fail Flaw.too_tall(at) }
   for stack in stacks {
     for tier, container in stack {
@@ -164,6 +174,13 @@ pub fn Bay.places_aside(self, spot: Spot) -> List<Size> {
 // One that leaves before the container gives the slot back in time.
 pub fn Bay.trapped_by(self, arrival: Batch) -> Container? {
   claim (result is none) == @can_spare_slot(arrival)
+  claim if result is some(named) {
+    named.batch <= arrival and any stack in @stacks {
+      any tier in 0..stack.size {
+        stack[tier] == named and exact_slack(@height, @stacks, named.batch, tier) == 0
+      }
+    }
+  }
 
   for stack in @stacks {
     for tier, container in stack {

@@ -40,3 +40,10 @@ test "an arrival can't have the last free slot if it may be needed" {
 test "the tallest height limit doesn't overflow" {
   expect Bay.new(Int.max_value(), [[a, b], [], []]).trapped_by(1) is none
 }
+
+test "a refusal names the stack or the container that's at fault" {
+  expect Bay.new(1, [[a], [b, c], []]) fails :too_tall(1)
+  late = Container { name: "Z", batch: 9 }
+  expect Bay.new(3, [[late, b, c]]) fails :trapped(Container { name: "B", .. })
+  expect Bay.new(3, [[late, b, c], [late, late]]).trapped_by(2) == b
+}

@@ -96,10 +96,21 @@ pub fn Odds.is_better_than(self, other: Odds) -> Bool {
     @exact_lifts() >= other.exact_lifts()
   }
 
+  claim if @exact_lifts() == other.exact_lifts() { result == @has_milder_worst_case(other) }
+
   if @total_lifts() != other.total_lifts() { return @total_lifts() < other.total_lifts() }
   for lifts in reverse 0..max(@counts.size, other.counts.size) {
     if @count(lifts) != other.count(lifts) { return @count(lifts) < other.count(lifts) }
   }
 
   false
+}
+
+// At the highest number of lifts where their counts differ, this one has fewer orders.
+spec fn Odds.has_milder_worst_case(self, other: Odds) -> Bool {
+  limit = max(@counts.size, other.counts.size)
+  any lifts in 0..limit {
+    @count(lifts) < other.count(lifts)
+      and every more in lifts + 1..limit { @count(more) == other.count(more) }
+  }
 }

@@ -14,3 +14,10 @@ test "fewer expected lifts win, and then the milder worst case" {
   expect quick.is_better_than(steady) and not steady.is_better_than(quick)
   expect not steady.is_better_than(steady)
 }
+
+test "a tie is settled by the highest number of lifts, and not the lowest" {
+  // Both take 6 lifts in 4 orders.
+  milder = Odds { counts: [1, 0, 3] }
+  wilder = Odds { counts: [0, 3, 0, 1] }
+  expect milder.is_better_than(wilder) and not wilder.is_better_than(milder)
+}
