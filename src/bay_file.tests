@@ -1,3 +1,5 @@
+import ./samples
+
 test "comments, blank lines and Windows line endings are ignored" {
   bay = parse("\u{feff}# Track 4\r\n\r\nstack A:1\tЖ-7:20 # two\r\n  stack\r\nheight 3")
   expect bay.height == 3
@@ -32,4 +34,10 @@ test "damaged text is read or refused, without a panic" (position: u8, byte: u8?
   at = Int(position) % text.size
   if byte is some(new) { text[at] = new } else { text.truncate(at) }
   _ = parse(text.utf8_lossy()) catch _ { return }
+}
+
+test "a bay of ten reads back with every container in its place" (seed: u64) {
+  (height, layout) = samples.close_contest(seed)
+  bay = samples.bay_of(height, layout + List.filled(Int(seed % 4), List<Int>()))
+  expect parse(samples.text_of(height, bay.stacks)) == bay
 }

@@ -134,6 +134,14 @@ test "trucks are served in order, and the odds are for what's left" with scenari
   })
 }
 
+test "names that differ in their capitals are different containers" with scenarios {
+  with_tool(() => {
+    input = "height 2\nstack a:1\nstack A:1"
+    expect run_command("-t A", input: input).stdout.contains("load A from stack 2")
+    expect run_command("-t A -t A", input: input) == refusal("A isn't in the bay")
+  })
+}
+
 test "the moves for a truck are the same whichever truck comes next" with scenarios {
   with_tool(() => {
     (first_truck, some(_)) =
