@@ -45,8 +45,6 @@ pub fn advise(edit search: Search, bay: Bay, batch: Batch) -> Advice {
   choices = weigh_stacks(edit search, bay, batch)
   var best = choices[0]
   for choice in choices {
-    invariant choices.has(best)
-
     if choice.odds.is_better_than(best.odds) { best = choice }
   }
 

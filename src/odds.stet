@@ -26,11 +26,7 @@ pub fn Odds.total_lifts(self) -> Int {
   claim result == @exact_lifts()
 
   var total = 0
-  for lifts, count in @counts {
-    invariant total == lifts_in(@counts[..lifts])
-
-    total += lifts * count
-  }
+  for lifts, count in @counts { total += lifts * count }
 
   total
 }
@@ -80,8 +76,6 @@ pub fn Odds.plus_lifts(self, more: Size) -> Odds {
 proof fn lifts_move_up(zeros: [Int], counts: [Int]) {
   require every zero in zeros { zero == 0 }
   claim lifts_in(zeros + counts) == lifts_in(counts) + zeros.size * counts.sum()
-
-  prove lifts_in(zeros) == 0
 
   if counts.size > 0 { lifts_move_up(zeros, counts[..counts.size - 1]) }
 }

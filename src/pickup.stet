@@ -48,10 +48,7 @@ fn dig_out(edit search: Search, edit bay: Bay, spot: Spot) -> Pickup {
 
   var moves = List<Move>()
   while bay.boxes_above(spot) > 0 {
-    invariant bay.is_due(spot)
     invariant bay.stacks[spot.stack] == stack[..stack.size - moves.size]
-    invariant every at, move in moves { move.container == stack[stack.size - 1 - at] }
-    invariant bay.height == (old bay).height
     invariant replay(old bay, spot.stack, moves) is some(stacks) and stacks == bay.stacks
     invariant orders_at(bay, spot) == orders_at(old bay, spot)
     invariant moves.size * orders_at(old bay, spot) + fewest_at(bay, spot)

@@ -62,6 +62,7 @@ pub fn Search.odds(edit self, bay: Bay) -> Odds {
   proof ideal.no_boxes_no_lifts(bay.height, layout)
   if bay.size() == 0 { return Odds.of_empty_bay() }
   if without_spare_stacks(bay) is some(narrower) {
+    // The spare stacks change neither the orders nor the fewest lifts.
     proof ideal.equivalent_orders(narrower.layout(), layout)
     proof ideal.equivalent_lifts(bay.height, narrower.layout(), layout)
     return @odds(narrower)

@@ -11,7 +11,6 @@ pub proof fn bound_is_safe(height: Int, layout: [[Batch]], from: Int, tier: Int)
   claim ideal.fewest_digging(height, layout, from, tier) * parts_per_lift >= least * orders
 
   if tier == layout[from].size - 1 {
-    prove layout[from].without(tier) == layout[from][..tier]
     layout_bound_is_safe(height, ideal.lifted(layout, from))
   } else {
     ideal.digging_takes_best_place(height, layout, from, tier)
@@ -25,13 +24,9 @@ pub proof fn bound_is_safe(height: Int, layout: [[Batch]], from: Int, tier: Int)
       bound_is_safe(height, ideal.shifted(layout, from, to), from, tier)
     }
 
-    no_more_than_every_box(layout.with_item_at(from, layout[from][..tier]))
+    // This covers a crane that's stuck.
     prove least <= ideal.box_count(layout) * parts_per_lift
   }
-}
-
-proof fn no_more_than_every_box(layout: [[Batch]]) {
-  claim layout_bound(layout) <= ideal.box_count(layout) * parts_per_lift
 }
 
 // A moved box has had its sure lift, and may need another.
@@ -123,7 +118,6 @@ proof fn layout_bound_is_safe(height: Int, layout: [[Batch]]) {
   if ideal.box_count(layout) > 0 {
     safe_in_stacks(height, layout, layout.size)
   } else {
-    no_more_than_every_box(layout)
     ideal.no_boxes_no_lifts(height, layout)
   }
 }

@@ -26,7 +26,6 @@ proof fn orders_of_permutation(a: [Batch], b: [Batch]) {
   claim orders_of(a) == orders_of(b)
 
   if a.last() is some(last) {
-    prove b.has(last)
     if b.find(last) is some(at) {
       orders_without(b, at)
       orders_of_permutation(a[..a.size - 1], b.without(at))
@@ -42,7 +41,7 @@ proof fn same_batches_same_orders(a: [[Batch]], b: [[Batch]]) {
   flat_b = b.flat_map(stack => stack)
   prove every batch: Batch { flat_a.count_of(batch) == flat_b.count_of(batch) } by {
     flattening_keeps_batches(a, batch)
-    flattening_keeps_batches(b, batch)
+    flattening_keeps_batches(b, batch)  // And the same for the other side.
   }
 
   orders_of_permutation(flat_a, flat_b)
@@ -63,7 +62,6 @@ proof fn share_of_orders(layout: [[Batch]], from: Int, tier: Int) {
   }
 
   orders_of_permutation(whole, reordered)
-  flattening_keeps_batches(layout, layout[from][tier])
 }
 
 pub proof fn shift_keeps_orders(layout: [[Batch]], from: Int, tier: Int, to: Int) {

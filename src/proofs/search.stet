@@ -55,10 +55,6 @@ proof fn penalty_is_sure(bay: Bay, contest: Contest, penalty: Int, place: Place)
   bound.bound_is_safe(bay.height, next, spot.stack, spot.tier)
   later = ideal.fewest_digging(bay.height, next, spot.stack, spot.tier)
   prove fewest_via(bay, spot, place.stack) == orders + later
-  prove least * orders <= later * parts_per_lift
-  prove contest.least + penalty + place.chance_of_move == (made + 1) * parts_per_lift + least
-  prove (contest.least + penalty + place.chance_of_move) * orders
-    == (made * orders + orders) * parts_per_lift + least * orders
 }
 
 // These can all take the top box above `spot`, and one of them is as good as any stack in the bay.
@@ -91,7 +87,6 @@ proof fn one_of_each_is_enough(bay: Bay, spot: Spot, places: [Size]) {
       any other in places { fewest_via(bay, spot, other) == fewest_via(bay, spot, to) }
     }
   } by {
-    prove has_alike(bay, places, to)
     prove every other in places {
       if layout[other] == layout[to] { fewest_via(bay, spot, other) == fewest_via(bay, spot, to) }
     } by {

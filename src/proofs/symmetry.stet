@@ -20,8 +20,6 @@ proof fn same_sums(a: [[Batch]], b: [[Batch]], f: fn([Batch]) -> Int) {
   used_b = b.filter(stack => stack.size > 0)
   prove is_permutation(used_a, used_b)
   permutation_sum(used_a, used_b, f)
-  filter_sum(a, stack => stack.size > 0, f)
-  filter_sum(b, stack => stack.size > 0, f)
 }
 
 pub proof fn equivalent_orders(a: [[Batch]], b: [[Batch]]) {
@@ -53,12 +51,9 @@ proof fn equivalence_is_mutual(a: [[Batch]], b: [[Batch]]) {
 proof fn same_earliest(a: [[Batch]], b: [[Batch]], batch: Batch) {
   require are_equivalent(a, b)
   claim is_earliest(a, batch) == is_earliest(b, batch)
-
-  prove every stack in a { stack.size == 0 or b.has(stack) }
-  prove every stack in b { stack.size == 0 or a.has(stack) }
 }
 
-// Making the same change to the same stack of each, without adding a box overall, keeps them so.
+// Equivalent layouts stay so when the crane makes the same move in each.
 proof fn lifts_keep_equivalence(a: [[Batch]], b: [[Batch]], from_a: Int, from_b: Int) {
   require are_same_dig(a, b, from_a, from_b, 0)
   claim are_equivalent(lifted(a, from_a), lifted(b, from_b))
@@ -104,17 +99,15 @@ proof fn has_twin(a: [[Batch]], b: [[Batch]], from_a: Int, from_b: Int, to: Int)
   claim any at in 0..b.size { at != from_b and b[at] == a[to] }
 
   if a[to].size > 0 {
-    prove a.with_item_at(from_a, []).count_of(a[to]) > 0
     prove b.with_item_at(from_b, []).count_of(a[to]) > 0
   } else if a.size == b.size {
     same_sums(a, b, stack => min(stack.size, 1))
     prove a.sum(stack => min(stack.size, 1)) < a.size
-    prove any stack in b { stack.size == 0 }
   } else {
-    // With a stack for each box, and two boxes on one of them, another is empty.
     equivalence_is_mutual(a, b)
+
+    // With a stack for each box, and two boxes on one of them, another is empty.
     prove b.sum(stack => min(stack.size, 1)) < box_count(b)
-    prove any stack in b { stack.size == 0 }
   }
 }
 
@@ -230,7 +223,6 @@ pub proof fn alike_places(
   require layout[to] == layout[other]
   claim fewest_via(height, layout, from, tier, to) == fewest_via(height, layout, from, tier, other)
 
-  shifts_keep_equivalence(layout, layout, from, from, to, other)
   equivalent_digging(
     height,
     shifted(layout, from, to),
@@ -255,7 +247,6 @@ proof fn equivalent_stacks(height: Int, a: [[Batch]], b: [[Batch]]) {
   prove every from in 0..a.size {
     fewest_in_stack(height, a, from, a[from].size) == fewest_for(height, b, a[from])
   } by {
-    prove a[from].size == 0 or b.has(a[from])
     if b.find(a[from]) is some(other) {
       prove every tier in 0..a[from].size {
         is_due(a, from, tier) == is_due(b, other, tier)
@@ -264,15 +255,7 @@ proof fn equivalent_stacks(height: Int, a: [[Batch]], b: [[Batch]]) {
         same_earliest(a, b, a[from][tier])
         equivalent_digging(height, a, b, from, other, tier)
       }
-
-      prove every tiers in 0..=a[from].size {
-        fewest_in_stack(height, a, from, tiers) == fewest_in_stack(height, b, other, tiers)
-      }
     }
-  }
-
-  prove every stacks in 0..=a.size {
-    fewest_in_stacks(height, a, stacks) == a[..stacks].sum(stack => fewest_for(height, b, stack))
   }
 }
 
@@ -282,6 +265,8 @@ pub proof fn equivalent_lifts(height: Int, a: [[Batch]], b: [[Batch]]) {
   claim fewest_lifts(height, a) == fewest_lifts(height, b)
 
   equivalence_is_mutual(a, b)
+
+  // Both totals are sums over their stacks, of what such a stack adds in `b`.
   equivalent_stacks(height, a, b)
   equivalent_stacks(height, b, b)
   same_sums(a, b, stack => fewest_for(height, b, stack))
