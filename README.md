@@ -49,21 +49,36 @@ be read. Most bays take milliseconds, and the slowest that we've found takes abo
 
 ## What's proved
 - Only a top container is ever lifted, and no stack exceeds the height limit. That holds for the
-  moves that the search tries, as well as for those that it advises.
-- In a bay that's accepted, there's always a place for a box that has to be moved aside, whichever
-  trucks come and wherever the arrival is advised to go.
+  moves that the search tries. The moves that are listed for a truck keep both rules too, and making
+  them in the old bay gives just the bay that the later advice is for.
 - A truck is served just when its container is in the earliest batch. That container leaves once,
   every other stays, and the extra lifts are just the boxes that were above it.
-- Every stack with room is weighed for an arrival that's taken in, and the one that's advised has
-  the lowest total of extra lifts over the pickup orders. Working out those totals is only tested.
+- In a bay that's accepted, there's always a place for a box that has to be moved aside, whichever
+  trucks come and wherever the arrival is advised to go. The search never gives up on such a bay.
+- The odds are out of just as many pickup orders as there are, and the expected number of extra
+  lifts is exactly the fewest that any plan can reach without knowing which truck comes later. No
+  shortcut in the search changes that number.
+- The moves for a truck are those of such a plan, so following the advice reaches that number.
+- Every stack with room is weighed for an arrival that's taken in. Each gets its own exact expected
+  lifts, over the same number of orders, and the one that's advised has the fewest.
+
+The proofs begin with the bay that has been read, and end with the results before they're worded.
+"The fewest" is defined in src/ideal.stet, which tries every truck and every place in turn. The
+lemmas are in src/proofs/.
 
 ## What's only tested
-- The odds are exact, and no other plan has fewer expected lifts. They're compared with a plain model
-  that lists every pickup order, on thousands of small bays and on random ones of up to eight
-  containers. In bays of up to ten, following the advice through every order gives the same odds.
-- Advice never relies on a later truck. The code that serves a truck is told of no other, and the
-  model has to make one choice for all the orders that look the same so far.
+- How the orders divide among the numbers of extra lifts, which is each row of the odds, and which
+  place is advised when two have the same expected lifts. They're compared with a plain model that
+  lists every pickup order, on thousands of small bays and on random ones of up to eight containers,
+  and with a search that has no bound, on random bays of ten. In bays of up to ten, following the
+  advice through every order gives the same odds.
+- No later truck sways the choice between two such places. The code that serves a truck is told of
+  no other, and the model has to make one choice for all the orders that look the same so far.
 - A bay or an arrival is refused as too full only if some order really would leave the crane stuck.
-- Reading the bay, and wording the results.
+- The batches in one row of the arrival's table all get the same advice.
+- Reading the bay, and wording the results. For random bays of ten, the printed moves, fractions and
+  stacks are compared with those of the search that has no bound.
+- The search ends in good time, and neither its numbers nor its depth of calls overflow. Both are
+  checked as it runs, so an overflow would stop the program, and not give a wrong answer.
 
 NOTES.md has the open questions about the spec.
