@@ -41,3 +41,7 @@ test "a bay of ten reads back with every container in its place" (seed: u64) {
   bay = samples.bay_of(height, layout + List.filled(Int(seed % 4), List<Int>()))
   expect parse(samples.text_of(height, bay.stacks)) == bay
 }
+
+test "a comment ends at a lone carriage return" {
+  expect parse("height 3\nstack A:1 # by the gate\rstack B:2 C:3\rstack\n").stacks.size == 3
+}
