@@ -1,3 +1,4 @@
+import random
 import ./samples
 
 test "comments, blank lines and Windows line endings are ignored" {
@@ -44,4 +45,30 @@ test "a bay of ten reads back with every container in its place" (seed: u64) {
 
 test "a comment ends at a lone carriage return" {
   expect parse("height 3\nstack A:1 # by the gate\rstack B:2 C:3\rstack\n").stacks.size == 3
+}
+
+// Every way that Unicode has to end a line.
+const line_endings: List<Text> = [
+  "\n",
+  "\r\n",
+  "\r",
+  "\u{b}",
+  "\u{c}",
+  "\u{85}",
+  "\u{2028}",
+  "\u{2029}",
+]
+
+test "a bay reads the same whatever its comments and line endings" (seed: u64) {
+  (height, layout) = samples.close_contest(seed)
+  bay = samples.bay_of(height, layout)
+  lines = samples.text_of(height, bay.stacks).lines()
+  var rng = random.new(seed), text = ""
+  for line in lines {
+    comment = ["", " # stack Z:1", "#"][rng.below(3)]
+    text.add(line + comment + line_endings[rng.below(line_endings.size)])
+  }
+
+  expect parse(text) == bay
+  expect parse(text + "oops") fails :at_line(number, :unknown_line) and number == lines.size + 1
 }
