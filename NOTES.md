@@ -26,7 +26,9 @@
   with the lower number.
 - A batch and the height limit are whole numbers from 1 up, and batches may skip numbers.
 - A container's name is unique in its bay, with capitals told apart. It has no space, `:`, `#` or
-  control character. In a bay's file, `#` begins a comment.
+  control character.
+- In a bay's file, `#` begins a comment. A line ends at any of Unicode's line breaks, such as LF,
+  CR LF or a lone CR.
 - The arrival is stacked before the next truck comes, and then leaves with its batch, even if that's
   earlier than any in the bay. Stacking it isn't an extra lift.
 - Telling an arrival to use another bay is advice, so the exit code is 0.

@@ -3,6 +3,7 @@
 //   height 3        # the height limit
 //   stack A:1 B:2   # NAME:BATCH, from the ground up
 //   stack           # an empty stack
+import unicode
 import ./bay { Batch, Bay, Container, Height, Stack }
 
 const max_containers = 10  // This limit comes from the spec.
@@ -21,7 +22,7 @@ pub type ParseError = at_line(number: Int, Mistake) | no_height | no_stacks
 // Also fails with the bay's Flaw, if the text is well formed but the stacks aren't workable.
 pub fn parse(text: Str) -> Bay {
   var draft = Draft {}
-  for index, line in text.trim_prefix("\u{feff}").lines() {
+  for index, line in lines_of(text) {
     (content, _) = line.cut('#')
     draft.add(content.words().list()) catch mistake { fail ParseError.at_line(index + 1, mistake) }
   }
@@ -30,6 +31,13 @@ pub fn parse(text: Str) -> Bay {
   if draft.stacks.is_empty() { fail ParseError.no_stacks }
   Bay.new(height, draft.stacks)
 }
+
+// Splits wherever an editor may show a new line, so that a comment can't hide the line after it.
+fn lines_of(text: Str) -> List<Str> {
+  text.lines().flat_map(line => unicode.split_where(line, is_line_break))
+}
+
+fn is_line_break(char: Char) -> Bool { char is '\n'..='\r' | '\u{85}' | '\u{2028}' | '\u{2029}' }
 
 type Draft { height: Height? = none, stacks: List<Stack> = [], names: Set<Text> = Set() }
 
