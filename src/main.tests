@@ -142,6 +142,30 @@ test "names that differ in their capitals are different containers" with scenari
   })
 }
 
+test "a no-break space isn't part of a name" with scenarios {
+  with_tool(() => {
+    expect run_command("-t B", input: "height 3\nstack A:1 \u{a0}B:1\nstack").stdout
+      .contains("load B from stack 1")
+    expect run_command("", input: "height 3\nstack A:1 \u{a0}A:2\nstack")
+      == refusal("line 2: two containers have the same name")
+  })
+}
+
+test "a name with a zero-width space is refused" with scenarios {
+  with_tool(() => {
+    expect run_command("", input: "height 3\nstack A:1 \u{200b}A:2\nstack")
+      == refusal("line 2: a container's name has an invisible character, so type it again")
+  })
+}
+
+test "Й is the same name as one character or as two" with scenarios {
+  with_tool(() => {
+    (in_bay, on_truck) = each(("И\u{306}", "Й"), ("Й", "И\u{306}"))
+    expect run_command("-t {on_truck}", input: "height 1\nstack {in_bay}:1").stdout
+      .contains("load Й from stack 1")
+  })
+}
+
 test "the moves for a truck are the same whichever truck comes next" with scenarios {
   with_tool(() => {
     (first_truck, some(_)) =
