@@ -1,4 +1,5 @@
 import random
+import unicode
 import ./samples
 
 test "comments, blank lines and Windows line endings are ignored" {
@@ -71,4 +72,23 @@ test "a bay reads the same whatever its comments and line endings" (seed: u64) {
 
   expect parse(text) == bay
   expect parse(text + "oops") fails :at_line(number, :unknown_line) and number == lines.size + 1
+}
+
+fn is_unseen(char: Char) -> Bool {
+  unicode.category(char).label is "Cc" | "Zs" | "Zl" | "Zp" or unicode.is_default_ignorable(char)
+}
+
+test "no character that can't be seen lets a container in twice" {
+  for char in samples.chars_where(is_unseen) {
+    for word in ["{char}A:2", "A{char}:2"] {
+      expect parse("height 3\nstack\nstack A:1 {word}") fails :at_line(_, _)
+    }
+  }
+}
+
+test "any letter or digit that can be seen may be in a name" {
+  for char in samples.chars_where(char => unicode.is_letter(char) or unicode.is_digit(char)) {
+    if is_unseen(char) { continue }
+    expect unicode.nfd(parse("height 1\nstack {char}:1").stacks[0][0].name) == unicode.nfd("{char}")
+  }
 }

@@ -1,5 +1,6 @@
 // These tests run the real main on a simulated machine.
 import random
+import unicode
 import server/scenarios { CommandResult, run_command }
 import ./bay { Container }
 import ./plain_search { PlainSearch, best_of }
@@ -164,6 +165,21 @@ test "Й is the same name as one character or as two" with scenarios {
     expect run_command("-t {on_truck}", input: "height 1\nstack {in_bay}:1").stdout
       .contains("load Й from stack 1")
   })
+}
+
+test "every letter that has two encodings is one name, in the bay and on a truck" {
+  for char in samples.chars_where(unicode.is_letter) {
+    whole = "{char}"
+    parts = unicode.nfd(whole)
+    if whole == parts { continue }
+    for (one, other) in [(whole, parts), (parts, whole)] {
+      expect answer("height 1\nstack {one}:1", [other], none).contains("Bay of 0 containers")
+      expect answer("height 1\nstack {one}:1\nstack {other}:1", [], none) fails ParseError.at_line(
+        3,
+        :repeated_name,
+      )
+    }
+  }
 }
 
 test "the moves for a truck are the same whichever truck comes next" with scenarios {

@@ -80,3 +80,13 @@ pub fn close_contest(seed: u64) -> (Int, Layout) {
 
   (height, layout)
 }
+
+// All of Unicode's characters that pass the test.
+pub fn chars_where(is_wanted: fn(Char) -> Bool) -> List<Char> {
+  var chars = List<Char>()
+  for code in 0..=0x10ffff {
+    if Char.of(u32(code)) is some(char) and is_wanted(char) { chars.push(char) }
+  }
+
+  chars
+}
