@@ -25,8 +25,9 @@
   highest number of lifts at which their odds differ. If the odds are the same too, it's the stack
   with the lower number.
 - A batch and the height limit are whole numbers from 1 up, and batches may skip numbers.
-- A container's name is unique in its bay, with capitals told apart. It has no space, `:`, `#` or
-  control character.
+- A container's name is unique in its bay, with capitals told apart. It has no space, `:`, `#`,
+  control character or invisible character. A letter such as Й is the same whether it's encoded as
+  one character or two, and a no-break space separates words like any other space.
 - In a bay's file, `#` begins a comment. A line ends at any of Unicode's line breaks, such as LF,
   CR LF or a lone CR.
 - The arrival is stacked before the next truck comes, and then leaves with its batch, even if that's

@@ -13,6 +13,7 @@ pub table Mistake | message: Str {
   bad_height      | "expected `height N`, where N is a whole number from 1 up"
   second_height   | "the height limit was already given"
   bad_container   | "expected each container as NAME:BATCH, where BATCH is a whole number from 1 up"
+  invisible_char  | "a container's name has an invisible character, so type it again"
   repeated_name   | "two containers have the same name"
   too_many        | "a bay can have at most {max_containers} containers"
 }
@@ -24,7 +25,7 @@ pub fn parse(text: Str) -> Bay {
   var draft = Draft {}
   for index, line in lines_of(text) {
     (content, _) = line.cut('#')
-    draft.add(content.words().list()) catch mistake { fail ParseError.at_line(index + 1, mistake) }
+    draft.add(unicode.words(content)) catch mistake { fail ParseError.at_line(index + 1, mistake) }
   }
 
   height = draft.height else fail ParseError.no_height
@@ -61,6 +62,7 @@ fn Draft.add_stack(edit self, words: [Str]) {
   var stack = List<Container>()
   for word in words {
     container = parse_container(word) else fail Mistake.bad_container
+    if container.name.char_list().any(unicode.is_default_ignorable) { fail Mistake.invisible_char }
     if @names.has(container.name) { fail Mistake.repeated_name }
     if @names.size == max_containers { fail Mistake.too_many }
     @names.add(container.name)
@@ -73,5 +75,8 @@ fn Draft.add_stack(edit self, words: [Str]) {
 fn parse_container(word: Str) -> Container? {
   (name, batch) = word.cut(':')
   if name.is_empty() or name.char_list().any(char => char.is_unsafe_to_print()) { return none }
-  Container { name, batch: try Batch.of(try (try batch).to_int()) }
+  Container { name: parse_name(name), batch: try Batch.of(try (try batch).to_int()) }
 }
+
+// A letter such as Й can be encoded as one character or as two, and is the same letter either way.
+pub fn parse_name(typed: Str) -> Text { unicode.nfc(typed) }

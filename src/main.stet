@@ -43,7 +43,7 @@ fn answer(text: Str, trucks: [Text], arrival_batch: Batch?) -> Text {
   var bay = bay_file.parse(text)
   var search = Search.new()
   var sections: List<Text> = [report.drawing(bay)]
-  for name in trucks {
+  for name in trucks.map(bay_file.parse_name) {
     sections.push(report.crane_steps(pickup.serve(edit search, edit bay, name)))
   }
 
