@@ -45,7 +45,8 @@ example.bay, and a bare `stack` would be an empty one:
   in that order. The odds and the arrival's advice are then for the bay that's left.
 
 It exits with 1 if it refuses the bay or a truck, and with 2 for a wrong option or a file that can't
-be read. Most bays take milliseconds, and the slowest that we've found takes about 3 seconds.
+be read. Most bays take milliseconds, and the slowest that we've found takes about 7 seconds
+and 250 MB.
 
 ## What's proved
 - Only a top container is ever lifted, and no stack exceeds the height limit. That holds for the

@@ -36,12 +36,21 @@ expect_line 'Expected extra lifts: 17819/2520 (7.071), over 3,628,800 pickup ord
 expect_line '  move C2 from stack 1 to stack 10' wide --truck C1
 expect_line 'Next arrival, in batch 2: put it on stack 2' wide --arrival 2
 
-# The slowest bay that a hill climb found. Its answer was checked by a separate, exhaustive solver.
-cat > slowest <<'END'
+# The slowest bays that hill climbs found. A separate, exhaustive solver checked each answer.
+cat > slow <<'END'
 height 11
 stack A:2 B:8 C:14 D:20 E:12 F:10 G:8
 stack H:2 I:18
 stack
 stack J:4
 END
-expect_line '21 or later           3  19/2 (9.500)' slowest
+expect_line '21 or later           3  19/2 (9.500)' slow
+
+cat > slowest <<'END'
+height 10
+stack A:4 B:6 C:4 D:10 E:12 F:14 G:18 H:4
+stack I:4
+stack J:4
+stack
+END
+expect_line '19 or later           4  157/24 (6.542)' slowest
