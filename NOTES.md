@@ -2,14 +2,25 @@
 
 ## Open questions about the spec
 - **Does the arrival count toward the ten containers?** We take it that it doesn't, so a bay of ten
-  still gets advice, which is worked out on eleven.
+  still gets advice, which is worked out on eleven. But once that advice is taken, the bay is
+  refused as having too many, so there are no crane moves for it until a container has left. The
+  alternatives are to accept eleven, or to turn an arrival away from a bay of ten.
 - **May the crane tidy up ahead of time?** We take "every box that must be moved aside" to mean no.
-  It moves only the boxes above the container whose truck is waiting.
+  It moves only the boxes above the container whose truck is waiting. Tidying can save lifts: under
+  a limit of 3, the stacks `A:1 B:3`, `C:2 D:5 E:4` and an empty one take 4, but only 3 in all if E
+  goes to the empty stack first.
 - **What if a box has nowhere to go?** In a nearly full bay, some pickup order may call for a
   container that can't be dug out. No average would be honest then, so the bay is refused, and the
   message names that container. An arrival that would cause this is advised to go elsewhere.
+- **Should a bay that's too full still serve a truck that has come?** We take it that it shouldn't,
+  and judge the bay before any `--truck`. So a lone stack `A:1 B:1` is refused even with
+  `--truck B`, which would leave a workable bay, and the planner has to take B out of the file. The
+  alternative needs a rule for placing boxes while a jam is still possible.
 - **Is the arrival's batch known?** We take it that it is by the time the box is stacked. If the
   planner doesn't give it, there's advice for each batch that it could be in.
+- **Are look-alike letters of two alphabets the same in a name?** We take it that they aren't. A
+  truck for the Latin `A` is told that it isn't in a bay that has the Cyrillic `А`, and one bay may
+  have both. The alternative is to allow only Latin letters and digits, as on a container's plate.
 
 ## Rules that must always hold
 1. Only a top container is ever lifted, and no stack exceeds the height limit.

@@ -44,16 +44,16 @@ example.bay, and a bare `stack` would be an empty one:
 - `tmp/dig example.bay --truck A --truck D` prints the crane's moves for the trucks that have come,
   in that order. The odds and the arrival's advice are then for the bay that's left.
 
-It exits with 1 if it refuses the bay or a truck, and with 2 for a wrong option or a file that can't
-be read. Most bays take milliseconds, and the slowest that we've found takes about 7 seconds
-and 250 MB.
+It exits with 1 if it refuses the bay or a truck, with 2 for a wrong option or a file that can't be
+read, and with 101 if its output can't be written. Most bays take milliseconds, and the slowest that
+we've found takes about 7 seconds and 250 MB.
 
 ## What's proved
 - Only a top container is ever lifted, and no stack exceeds the height limit. That holds for the
   moves that the search tries. The moves that are listed for a truck keep both rules too, and making
   them in the old bay gives just the bay that the later advice is for.
-- A truck is served just when its container is in the earliest batch. That container leaves once,
-  every other stays, and the extra lifts are just the boxes that were above it.
+- In a bay that's accepted, a truck is served just when its container is in the earliest batch. That
+  container leaves once, every other stays, and the extra lifts are just the boxes above it.
 - In a bay that's accepted, there's always a place for a box that has to be moved aside, whichever
   trucks come and wherever the arrival is advised to go. The search never gives up on such a bay.
 - The odds are out of just as many pickup orders as there are, and the expected number of extra
@@ -63,9 +63,11 @@ and 250 MB.
 - Every stack with room is weighed for an arrival that's taken in. Each gets its own exact expected
   lifts, over the same number of orders, and the one that's advised has the fewest.
 
+A plan here moves a box only when it's above the container whose truck is waiting. A crane that
+tidies other stacks ahead of time can sometimes take fewer lifts. "The fewest" is defined in
+src/ideal.stet, which tries every truck and every place in turn. The lemmas are in src/proofs/.
+
 The proofs begin with the bay that has been read, and end with the results before they're worded.
-"The fewest" is defined in src/ideal.stet, which tries every truck and every place in turn. The
-lemmas are in src/proofs/.
 
 ## What's only tested
 - How the orders divide among the numbers of extra lifts, which is each row of the odds, and which
@@ -76,9 +78,10 @@ lemmas are in src/proofs/.
 - No later truck sways the choice between two such places. The code that serves a truck is told of
   no other, and the model has to make one choice for all the orders that look the same so far.
 - A bay or an arrival is refused as too full only if some order really would leave the crane stuck.
+  For a bay, that counts every order, even one that a `--truck` has ruled out.
 - The batches in one row of the arrival's table all get the same advice.
-- Reading the bay, and wording the results. For random bays of ten, the printed moves, fractions and
-  stacks are compared with those of the search that has no bound.
+- Reading the bay and the trucks' names, and wording the results. For random bays of ten, the
+  printed moves, fractions and stacks are compared with those of the search that has no bound.
 - The search ends in good time, and neither its numbers nor its depth of calls overflow. Both are
   checked as it runs, so an overflow would stop the program, and not give a wrong answer.
 
