@@ -85,4 +85,4 @@ The proofs begin with the bay that has been read, and end with the results befor
 - The search ends in good time, and neither its numbers nor its depth of calls overflow. Both are
   checked as it runs, so an overflow would stop the program, and not give a wrong answer.
 
-NOTES.md has the open questions about the spec.
+NOTES.md has the rules that the spec leaves out.
