@@ -1,8 +1,9 @@
 # Digging Out the Container
 
-`dig` works out the exact odds of each number of extra crane lifts in a bay of up to ten
+`dig` works out the exact odds of each number of extra crane lifts in a bay of up to eleven
 containers, when you know each one's batch but not the order of the trucks within a batch. It also
-says where to put each box that has to be moved aside, and where to put the next arrival.
+says where to put each box that has to be moved aside, and where to put the next arrival. A bay of
+eleven takes no arrival until a container has left.
 
 ## Running it
 Build it with `stet build -o tmp/dig`. Describe the bay in a file, or on standard input. This is

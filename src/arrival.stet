@@ -1,5 +1,5 @@
 // Chooses a stack for the next arrival, which is taken in before the next truck comes.
-import ./bay { Batch, Bay, Container, are_alike, batches }
+import ./bay { Batch, Bay, Container, are_alike, batches, max_containers }
 import ./ideal
 import ./odds { Odds }
 import ./search { Search, ideal_odds }
@@ -8,12 +8,16 @@ import ./search { Search, ideal_odds }
 pub data Choice { stack: Size, odds: Odds }
 
 pub type Advice = put_on(best: Choice, choices: List<Choice>) | turn_away(Refusal)
-pub type Refusal = bay_is_full | would_trap(Container)
+pub type Refusal = too_many | bay_is_full | would_trap(Container)
 
 pub fn advise(edit search: Search, bay: Bay, batch: Batch) -> Advice {
-  // An arrival is turned away just when there's no room, or when it could trap a container.
+  // An arrival is turned away just when the bay has eleven containers, when there's no room, or
+  // when it could trap a container.
   claim (result is :put_on(_, _))
-    == (bay.can_spare_slot(batch) and any at in 0..bay.stacks.size { bay.has_room_on(at) })
+    == (ideal.box_count(bay.layout()) < 11
+      and bay.can_spare_slot(batch)
+      and any at in 0..bay.stacks.size { bay.has_room_on(at) })
+
   claim if result is :put_on(best, choices) {
     bay.has_room_on(best.stack) and choices.has(best) and every at in 0..bay.stacks.size {
       if bay.has_room_on(at) {
@@ -39,6 +43,7 @@ pub fn advise(edit search: Search, bay: Bay, batch: Batch) -> Advice {
     }
   }
 
+  if bay.size() >= max_containers { return :turn_away(:too_many) }
   if bay.stacks.all(stack => stack.size == bay.height) { return :turn_away(:bay_is_full) }
   if bay.trapped_by(batch) is some(container) { return :turn_away(:would_trap(container)) }
 

@@ -2,6 +2,8 @@
 // one over to a truck, and receive a new one. Stacks and tiers count from 0 here.
 import ./ideal
 
+pub const max_containers = 11  // The spec's ten, and one arrival.
+
 // Lower batches leave first.
 pub type Batch = Int where it >= 1
 pub type Height = Int where it >= 1

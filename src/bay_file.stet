@@ -4,9 +4,7 @@
 //   stack A:1 B:2   # NAME:BATCH, from the ground up
 //   stack           # an empty stack
 import unicode
-import ./bay { Batch, Bay, Container, Height, Stack }
-
-const max_containers = 10  // This limit comes from the spec.
+import ./bay { Batch, Bay, Container, Height, Stack, max_containers }
 
 pub table Mistake | message: Str {
   unknown_line    | "expected a line that begins with `height` or `stack`"

@@ -18,10 +18,11 @@ test "a bad height is refused" {
   expect parse("height {each("", "0", "-1", "x", "2 3")}") fails :at_line(1, :bad_height)
 }
 
-test "ten containers are allowed, and eleven aren't" {
+test "eleven containers are allowed, and twelve aren't" {
   ten = "height 9\nstack A:1 B:1 C:1 D:1 E:1\nstack F:1 G:1 H:1 I:1 J:1\n"
   expect parse(ten).size() == 10
-  expect parse(ten + "stack K:1") fails :at_line(4, :too_many)
+  expect parse(ten + "stack K:1").size() == 11
+  expect parse(ten + "stack K:1\nstack L:1") fails :at_line(5, :too_many)
 }
 
 expect parse("") fails :no_height

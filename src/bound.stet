@@ -6,7 +6,7 @@ import ./ideal
 part proofs/bound
 
 // Bounds count in these parts of a lift. It's divisible by 1 to 11, so the bound is exact for a
-// full bay and an arrival. Beyond that it would round down, which is still safe.
+// bay of eleven. Beyond that it would round down, which is still safe.
 pub const parts_per_lift = 27_720
 
 // The chance, in parts, that a box of this batch has to be moved off the containers under it.

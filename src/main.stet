@@ -25,7 +25,7 @@ Options is cli.Cli {
 
 fn answer(text: Str, trucks: [Text], arrival_batch: Batch?) -> Text {
   // Nothing gives up on a bay, as it would if a box had no place to go. The exceptions are the
-  // stack's depth and arithmetic, which are only tested to be enough for ten containers.
+  // stack's depth and arithmetic, which are only tested to be enough for eleven containers.
   claim never panics except [
     "deep recursion",
     prelude.Slice.sum,

@@ -1,7 +1,7 @@
 // Words the results for the planner. Stacks and tiers count from 1 here.
 import unicode
 import ./arrival { Advice, Refusal, Span }
-import ./bay { Batch, Bay, Container, Flaw }
+import ./bay { Batch, Bay, Container, Flaw, max_containers }
 import ./bay_file { ParseError }
 import ./odds { Odds }
 import ./pickup { Pickup, WrongTruck }
@@ -88,6 +88,7 @@ fn span_text(span: Span) -> Text {
 
 fn refusal(reason: Refusal) -> Text {
   match reason {
+    :too_many => "use another bay (this one already has {max_containers} containers)"
     :bay_is_full => "use another bay (every stack is full)"
     :would_trap(container) => "use another bay (there might be no room to dig out {container.name})"
   }
