@@ -74,15 +74,16 @@ The proofs begin with the bay that has been read, and end with the results befor
 - How the orders divide among the numbers of extra lifts, which is each row of the odds, and which
   place is advised when two have the same expected lifts. They're compared with a plain model that
   lists every pickup order, on thousands of small bays and on random ones of up to eight containers,
-  and with a search that has no bound, on random bays of ten. In bays of up to ten, following the
-  advice through every order gives the same odds.
+  and with a search that has no bound, on random bays of ten and eleven. In bays of up to eleven,
+  following the advice through every order gives the same odds.
 - No later truck sways the choice between two such places. The code that serves a truck is told of
   no other, and the model has to make one choice for all the orders that look the same so far.
 - A bay or an arrival is refused as too full only if some order really would leave the crane stuck.
   For a bay, that counts every order, even one that a `--truck` has ruled out.
 - The batches in one row of the arrival's table all get the same advice.
-- Reading the bay and the trucks' names, and wording the results. For random bays of ten, the
-  printed moves, fractions and stacks are compared with those of the search that has no bound.
+- Reading the bay and the trucks' names, and wording the results. For random bays of ten and
+  eleven, the printed moves, fractions and stacks are compared with those of the search that has no
+  bound.
 - The search ends in good time, and neither its numbers nor its depth of calls overflow. Both are
   checked as it runs, so an overflow would stop the program, and not give a wrong answer.
 

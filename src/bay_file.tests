@@ -39,8 +39,8 @@ test "damaged text is read or refused, without a panic" (position: u8, byte: u8?
   _ = parse(text.utf8_lossy()) catch _ { return }
 }
 
-test "a bay of ten reads back with every container in its place" (seed: u64) {
-  (height, layout) = samples.close_contest(seed)
+test "a bay of ten or eleven reads back with every container in its place" (seed: u64) {
+  (height, layout) = samples.close_contest(seed, each(10, 11))
   bay = samples.bay_of(height, layout + List.filled(Int(seed % 4), List<Int>()))
   expect parse(samples.text_of(height, bay.stacks)) == bay
 }
@@ -62,7 +62,7 @@ const line_endings: List<Text> = [
 ]
 
 test "a bay reads the same whatever its comments and line endings" (seed: u64) {
-  (height, layout) = samples.close_contest(seed)
+  (height, layout) = samples.close_contest(seed, each(10, 11))
   bay = samples.bay_of(height, layout)
   lines = samples.text_of(height, bay.stacks).lines()
   var rng = random.new(seed), text = ""

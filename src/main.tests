@@ -438,7 +438,7 @@ fn Yard.serve_some(edit self, seed: u64) -> Text {
 }
 
 test "the printed moves, odds and advice are the plain search's" (seed: u64) with scenarios {
-  (height, layout) = samples.close_contest(seed)
+  (height, layout) = samples.close_contest(seed, each(10, 11))
   stacks = samples.bay_of(height, layout).stacks
   input = samples.text_of(height, stacks)
   var yard = Yard { stacks, plain: PlainSearch { height } }

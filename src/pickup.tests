@@ -34,8 +34,8 @@ test "following the advice in a small bay gives the promised odds" {
   for layout in samples.all_layouts(height, stacks, 5) { check_every_order(height, layout) }
 }
 
-test "following the advice in a bay of ten gives the promised odds" (seed: u64) {
-  (height, layout) = samples.random_layout(seed, 10)
+test "following the advice in a bay of ten or eleven gives the promised odds" (seed: u64) {
+  (height, layout) = samples.random_layout(seed, each(10, 11))
   check_every_order(height, layout)
 }
 

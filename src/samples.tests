@@ -66,14 +66,14 @@ pub fn random_layout(seed: u64, size: Int) -> (Int, Layout) {
   (height, layout)
 }
 
-// A height limit and ten containers in four or five stacks, most of them in two. The batches are
+// A height limit and `size` containers in four or five stacks, most of them in two. The batches are
 // few and mixed, so many places for a box come close to the best, and to the search's bound.
-pub fn close_contest(seed: u64) -> (Int, Layout) {
+pub fn close_contest(seed: u64, size: Int) -> (Int, Layout) {
   var rng = random.new(seed)
   height = 4 + rng.below(2)
   batches = 2 + rng.below(4)
   var layout = List.filled(4 + rng.below(2), List<Int>())
-  while layout.flatten().size < 10 {
+  while layout.flatten().size < size {
     at = if rng.below(3) == 0 { rng.below(layout.size) } else { rng.below(2) }
     if layout[at].size < height { layout[at].push(1 + rng.below(batches)) }
   }

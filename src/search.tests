@@ -62,8 +62,8 @@ fn check_against_plain_search(height: Int, layout: Layout) {
   }
 }
 
-test "bays of ten have the odds of a search with no bound" (seed: u64) {
-  (height, layout) = samples.close_contest(seed)
+test "bays of ten and eleven have the odds of a search with no bound" (seed: u64) {
+  (height, layout) = samples.close_contest(seed, each(10, 11))
   check_against_plain_search(height, layout)
 }
 
