@@ -473,3 +473,39 @@ fn guide_row(output: Str, batch: Int) -> Text {
 
   rows.join("; ")
 }
+
+// The advised stack and the odds with the arrival on it, or none if it's turned away.
+fn advice_in(output: Str) -> (Int, Str)? {
+  (_, advice) = output.cut_text("With the arrival on stack ")
+  (number, odds) = (try advice).cut('\n')
+  (try number.to_int() - 1, try odds)
+}
+
+// Puts an arrival where it's advised to go, and expects a new run to print the promised odds.
+// Returns false if the arrival is turned away.
+fn follow_advice(height: Int, edit stacks: List<List<Container>>, batch: Int) -> Bool {
+  before = answer(samples.text_of(height, stacks), [], batch)
+  (at, promised) = advice_in(before) else return false
+  stacks[at].push(Container { name: "new{stacks.flatten().size}", batch })
+  expect answer(samples.text_of(height, stacks), [], batch).contains("\n{promised}\nNext arrival")
+  true
+}
+
+test "following the advice for arrivals gives the promised odds, and stops by eleven" (seed: u64) {
+  var rng = random.new(seed), stacks = List.filled(1 + rng.below(5), List<Container>())
+  height = 1 + rng.below(6)
+  for _ in 0..14 { _ = follow_advice(height, edit stacks, 1 + rng.below(5)) }
+  expect stacks.flatten().size <= 11
+}
+
+test "a bay of ten takes one arrival, as the plain search would, and no second" (seed: u64) {
+  (height, layout) = samples.close_contest(seed, 10)
+  var stacks = samples.bay_of(height, layout).stacks
+  var yard = Yard { stacks, plain: PlainSearch { height } }
+  batch = 1 + Int(seed % 6)
+  yard.add_odds(yard.plain.counts(layout))
+  yard.compare_stacks(batch)
+  expect exact_lines(answer(samples.text_of(height, stacks), [], batch)) == yard.lines
+  expect follow_advice(height, edit stacks, batch)
+  for second in 1..=7 { expect not follow_advice(height, edit stacks, second) }
+}
