@@ -63,6 +63,9 @@ we've found takes about 7 seconds and 250 MB.
 - The moves for a truck are those of such a plan, so following the advice reaches that number.
 - Every stack with room is weighed for an arrival that's taken in. Each gets its own exact expected
   lifts, over the same number of orders, and the one that's advised has the fewest.
+- A bay of eleven turns every arrival away for that reason, and no smaller bay does.
+- With an arrival where it was advised to go, a bay has at most eleven containers, is neither too
+  tall nor too full, and has just the expected lifts and the number of orders that the advice gave.
 
 A plan here moves a box only when it's above the container whose truck is waiting. A crane that
 tidies other stacks ahead of time can sometimes take fewer lifts. "The fewest" is defined in
@@ -80,10 +83,12 @@ The proofs begin with the bay that has been read, and end with the results befor
   no other, and the model has to make one choice for all the orders that look the same so far.
 - A bay or an arrival is refused as too full only if some order really would leave the crane stuck.
   For a bay, that counts every order, even one that a `--truck` has ruled out.
+- Once an arrival is written into the bay's file where it was advised to go, the file is accepted,
+  and each row of its odds is as the advice gave it.
 - The batches in one row of the arrival's table all get the same advice.
-- Reading the bay and the trucks' names, and wording the results. For random bays of ten and
-  eleven, the printed moves, fractions and stacks are compared with those of the search that has no
-  bound.
+- Reading the bay and the trucks' names, refusing a twelfth container, and wording the results. For
+  random bays of ten and eleven, the printed moves, fractions and stacks are compared with those of
+  the search that has no bound.
 - The search ends in good time, and neither its numbers nor its depth of calls overflow. Both are
   checked as it runs, so an overflow would stop the program, and not give a wrong answer.
 

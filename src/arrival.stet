@@ -4,6 +4,8 @@ import ./ideal
 import ./odds { Odds }
 import ./search { Search, ideal_odds }
 
+part proofs/arrival
+
 // The odds of emptying the bay, with the arrival on this stack.
 pub data Choice { stack: Size, odds: Odds }
 
@@ -17,6 +19,9 @@ pub fn advise(edit search: Search, bay: Bay, batch: Batch) -> Advice {
     == (ideal.box_count(bay.layout()) < 11
       and bay.can_spare_slot(batch)
       and any at in 0..bay.stacks.size { bay.has_room_on(at) })
+
+  // Having eleven comes before the other reasons.
+  claim (result is :turn_away(:too_many)) == (ideal.box_count(bay.layout()) >= 11)
 
   claim if result is :put_on(best, choices) {
     bay.has_room_on(best.stack) and choices.has(best) and every at in 0..bay.stacks.size {
