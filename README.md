@@ -47,7 +47,7 @@ example.bay, and a bare `stack` would be an empty one:
 
 It exits with 1 if it refuses the bay or a truck, with 2 for a wrong option or a file that can't be
 read, and with 101 if its output can't be written. Most bays take milliseconds, and the slowest that
-we've found takes about 7 seconds and 250 MB.
+we've found, which is the last in test/largest.sh, takes about 9 seconds and 330 MB.
 
 ## What's proved
 - Only a top container is ever lifted, and no stack exceeds the height limit. That holds for the

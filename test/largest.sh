@@ -36,6 +36,16 @@ expect_line 'Expected extra lifts: 17819/2520 (7.071), over 3,628,800 pickup ord
 expect_line '  move C2 from stack 1 to stack 10' wide --truck C1
 expect_line 'Next arrival, in batch 2: put it on stack 2' wide --arrival 2
 
+# The same three with eleven containers. A separate, exhaustive solver gave the first two answers.
+tower 3 1 1 1 1 1 1 1 1 1 1 1 > one_batch
+expect_line 'Expected extra lifts: 21697/1925 (11.271), over 39,916,800 pickup orders' one_batch
+tower 5 1 11 10 9 8 7 6 5 4 3 2 > eleven_batches
+expect_line 'Expected extra lifts: 15, over 1 pickup order' eleven_batches
+tower 100000 1 1 1 1 1 1 1 1 1 1 1 > wide
+expect_line 'Expected extra lifts: 221209/27720 (7.980), over 39,916,800 pickup orders' wide
+expect_line '  move C2 from stack 1 to stack 11' wide --truck C1
+expect_line 'Next arrival, in batch 2: put it on stack 1' wide --truck C1 --arrival 2
+
 # The slowest bays that hill climbs found. A separate, exhaustive solver checked each answer.
 cat > slow <<'END'
 height 11
@@ -46,11 +56,21 @@ stack J:4
 END
 expect_line '21 or later           3  19/2 (9.500)' slow
 
-cat > slowest <<'END'
+cat > slower <<'END'
 height 10
 stack A:4 B:6 C:4 D:10 E:12 F:14 G:18 H:4
 stack I:4
 stack J:4
 stack
 END
-expect_line '19 or later           4  157/24 (6.542)' slowest
+expect_line '19 or later           4  157/24 (6.542)' slower
+
+# A bay of eleven is slowest once a truck has come, since every arrival is then weighed.
+cat > slowest <<'END'
+height 10
+stack A:4 B:6 C:8 D:10 E:12 F:14 G:18 H:4
+stack I:4
+stack J:4
+stack K:1
+END
+expect_line '19 or later           4  53/8 (6.625)' slowest --truck K
