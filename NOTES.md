@@ -13,6 +13,11 @@ None.
 6. If an arrival is put where it was advised to go, the bay is accepted, and its odds are just those
    that the advice gave.
 7. No arrival is advised into a bay that already has eleven containers.
+8. With `--idle N`, no plan of up to N idle moves leaves fewer expected extra lifts than the one
+   that's advised.
+9. The crane can make the listed idle moves in order, lifting only top containers and keeping to the
+   height limit. They leave just the bay that the later odds and advice are for, with every
+   container still in it.
 
 ## Other rules
 - A bay may hold eleven containers: the brief's ten and one arrival. A twelfth is refused with its
@@ -20,9 +25,20 @@ None.
 - An arrival is told to use another bay if this one has eleven containers, or else if every stack is
   full, or else if some pickup order could then jam it. What counts is the bay that's left after the
   trucks.
-- Only the boxes above the called container are moved. The crane never tidies ahead of time.
-- A bay that some pickup order could jam is refused as too full, even if a `--truck` would clear it.
-  The message names a container that might not be dug out.
+- For a truck, only the boxes above its container are moved. The crane tidies ahead of time only
+  with `--idle`, and the odds count on no later idle time.
+- An idle move takes the top container of any stack to another stack that has room, and isn't an
+  extra lift. A container may move more than once.
+- The best idle plan leaves the fewest expected extra lifts. Ties go to the fewest moves, which may
+  be none, and then to the milder worst case, as between places. After that, at the first move where
+  two plans differ, the better lifts from the lower-numbered stack, or else sets down on the
+  lower-numbered one.
+- The trucks are served first, then the idle moves are made, and then the arrival is stacked. The bay
+  is drawn again, once, if there was a truck or an idle move.
+- With `--arrival`, an idle plan is judged by the odds with the arrival on the stack that's then
+  advised. If the arrival is told to use another bay, plans are judged without it.
+- A bay that some pickup order could jam is refused as too full, even with `--idle`, and even if a
+  `--truck` would clear it. The message names a container that might not be dug out.
 - An arrival's batch is known when it's stacked. If the planner doesn't give it, there's advice for
   each batch that it could be in.
 - A batch is collected in full before the next begins, and its orders are all equally likely.
