@@ -36,7 +36,7 @@ fn Planner.try_moves(edit self, edit search: Search, bay: Bay, moves: List<Move>
       if to == from or not bay.has_room_on(to) { continue }
       var next = bay
       move = Move { container: next.shift(from, to), from, to }
-      @try_moves(edit search, next, moves + [move], more - 1)
+      @try_moves(edit search, next, copy moves + [move], more - 1)
     }
   }
 }

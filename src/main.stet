@@ -1,4 +1,4 @@
-// dig [FILE] [--truck NAME]... [--arrival BATCH]
+// dig [FILE] [--truck NAME]... [--idle N] [--arrival BATCH]
 //
 // Exits with 1 if the bay or a truck is refused, and with 2 for a wrong option or a file that can't
 // be read.
@@ -8,6 +8,7 @@ import system
 import ./arrival
 import ./bay { Batch, Bay, Flaw }
 import ./bay_file { ParseError }
+import ./idle { Allowance }
 import ./pickup { WrongTruck }
 import ./report
 import ./search { Search }
@@ -16,14 +17,18 @@ import ./search { Search }
 data Options {
   file: cli.File?,  // the bay: `height 3`, then `stack A:1 B:2` for each stack, from the ground up
   trucks: List<Text>,  // first dig out the container that this truck has come for
+  idle: Allowance?,  // then restack the bay, with up to this many moves
   arrival: Batch?,  // compare the stacks for an arrival in this batch
 }
 
 Options is cli.Cli {
-  file as "FILE", trucks as "-t --truck NAME", arrival as "-a --arrival BATCH"
+  file as "FILE",
+  trucks as "-t --truck NAME",
+  idle as "-i --idle N",
+  arrival as "-a --arrival BATCH"
 }
 
-fn answer(text: Str, trucks: [Text], arrival_batch: Batch?) -> Text {
+fn answer(text: Str, trucks: [Text], arrival_batch: Batch?, idle_time: Allowance? = none) -> Text {
   // Nothing gives up on a bay, as it would if a box had no place to go. The exceptions are the
   // stack's depth and arithmetic, which are only tested to be enough for eleven containers.
   claim never panics except [
@@ -47,7 +52,15 @@ fn answer(text: Str, trucks: [Text], arrival_batch: Batch?) -> Text {
     sections.push(report.crane_steps(pickup.serve(edit search, edit bay, name)))
   }
 
-  if not trucks.is_empty() { sections.push(report.drawing(bay)) }
+  var has_changed = not trucks.is_empty()
+  if idle_time is some(allowance) {
+    plans = idle.best_plans(edit search, bay, allowance)
+    sections.push(report.idle_advice(plans))
+    bay = plans[allowance].bay
+    if not plans[allowance].moves.is_empty() { has_changed = true }
+  }
+
+  if has_changed { sections.push(report.drawing(bay)) }
   sections.push(report.odds_table(search.odds(bay)))
   sections.push(arrival_section(edit search, bay, arrival_batch))
   sections.join("\n")
@@ -71,7 +84,7 @@ fn main() -> u8 {
   }
 
   text = input.utf8() else return refuse("the bay isn't UTF-8 text")
-  output = answer(text, options.trucks, options.arrival) catch failure {
+  output = answer(text, options.trucks, options.arrival, options.idle) catch failure {
     return match failure {
       ParseError(error) => refuse(report.parse_error(error))
       Flaw(reason) => refuse(report.flaw(reason))

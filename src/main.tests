@@ -509,3 +509,208 @@ test "a bay of ten takes one arrival, as the plain search would, and no second" 
   expect follow_advice(height, edit stacks, batch)
   for second in 1..=7 { expect not follow_advice(height, edit stacks, second) }
 }
+
+test "idle moves are listed, and the odds and the advice are for the bay that they leave"
+    with scenarios {
+  expected = """
+    Bay of 6 containers, height limit 3
+
+    tier 3  C:1  .    .
+    tier 2  B:2  E:3  .
+    tier 1  A:1  D:1  F:2
+    stack   1    2    3
+
+    Idle crane: 3 moves
+      move C from stack 1 to stack 2
+      move B from stack 1 to stack 3
+      move C from stack 2 to stack 3
+
+    moves allowed  expected extra lifts
+                0  41/12 (3.417)
+                1  35/12 (2.917)
+                2  29/12 (2.417)
+                3  2
+
+    Bay of 6 containers, height limit 3
+
+    tier 3  .    .    C:1
+    tier 2  .    E:3  B:2
+    tier 1  A:1  D:1  F:2
+    stack   1    2    3
+
+    Expected extra lifts: 2, over 12 pickup orders
+
+    extra lifts  odds  percent
+              1   1/4   25.00%  ##########
+              2   1/2   50.00%  ####################
+              3   1/4   25.00%  ##########
+
+    Next arrival
+
+    its batch   best stack  expected extra lifts
+    1                    1  65/24 (2.708)
+    2                    1  67/18 (3.722)
+    3                    1  23/6 (3.833)
+    4 or later           1  23/6 (3.833)
+
+    """
+  with_tool(() => {
+    expect run_command("--idle 3", input: small_bay) == CommandResult { stdout: expected }
+  })
+}
+
+test "an idle move that gains nothing by itself can open the way for another" with scenarios {
+  input = "height 3\nstack A:1\nstack B:1\nstack C:3 D:1 E:3\n"
+  expected = """
+    Bay of 5 containers, height limit 3
+
+    tier 3  .    .    E:3
+    tier 2  .    .    D:1
+    tier 1  A:1  B:1  C:3
+    stack   1    2    3
+
+    Idle crane: 2 moves
+      move A from stack 1 to stack 2
+      move E from stack 3 to stack 1
+
+    moves allowed  expected extra lifts
+                0  17/12 (1.417)
+                1  17/12 (1.417)
+                2  1/2 (0.500)
+
+    Bay of 5 containers, height limit 3
+
+    tier 2  .    A:1  D:1
+    tier 1  E:3  B:1  C:3
+    stack   1    2    3
+
+    Expected extra lifts: 1/2 (0.500), over 12 pickup orders
+
+    extra lifts  odds  percent
+              0   1/2   50.00%  ####################
+              1   1/2   50.00%  ####################
+
+    Next arrival
+
+    its batch   best stack  expected extra lifts
+    1                    1  5/8 (0.625)
+    2                    1  1/2 (0.500)
+    3                    1  1
+    4 or later           1  3/2 (1.500)
+
+    """
+  with_tool(() => {
+    expect run_command("--idle 2", input: input) == CommandResult { stdout: expected }
+  })
+}
+
+test "the bay isn't drawn again if no idle move helps" with scenarios {
+  input = "height 3\nstack A:2 B:3 C:2\nstack D:1\nstack E:1 F:1\n"
+  expected = """
+    Bay of 6 containers, height limit 3
+
+    tier 3  C:2  .    .
+    tier 2  B:3  .    F:1
+    tier 1  A:2  D:1  E:1
+    stack   1    2    3
+
+    Idle crane: 0 moves
+
+    moves allowed  expected extra lifts
+                0  13/6 (2.167)
+                1  13/6 (2.167)
+                2  13/6 (2.167)
+
+    Expected extra lifts: 13/6 (2.167), over 12 pickup orders
+
+    extra lifts  odds  percent
+              1   1/4   25.00%  ##########
+              2  5/12   41.67%  #################
+              3   1/4   25.00%  ##########
+              4  1/12    8.33%  ####
+
+    Next arrival
+
+    its batch   best stack  expected extra lifts
+    1                    2  3
+    2                    2  4
+    3                    2  23/6 (3.833)
+    4 or later           2  23/6 (3.833)
+
+    """
+  with_tool(() => {
+    expect run_command("--idle 2", input: input) == CommandResult { stdout: expected }
+  })
+}
+
+test "idle moves may empty a stack" with scenarios {
+  input = "height 4\nstack A:1 B:3\nstack C:2 D:1\nstack E:1 F:3\n"
+  expected = """
+    Bay of 6 containers, height limit 4
+
+    tier 2  B:3  D:1  F:3
+    tier 1  A:1  C:2  E:1
+    stack   1    2    3
+
+    Idle crane: 2 moves
+      move B from stack 1 to stack 2
+      move A from stack 1 to stack 3
+
+    moves allowed  expected extra lifts
+                0  19/6 (3.167)
+                1  19/6 (3.167)
+                2  35/12 (2.917)
+
+    Bay of 6 containers, height limit 4
+
+    tier 3  .  B:3  A:1
+    tier 2  .  D:1  F:3
+    tier 1  .  C:2  E:1
+    stack   1  2    3
+
+    Expected extra lifts: 35/12 (2.917), over 12 pickup orders
+
+    extra lifts  odds  percent
+              2   1/3   33.33%  ##############
+              3  5/12   41.67%  #################
+              4   1/4   25.00%  ##########
+
+    Next arrival
+
+    its batch   best stack  expected extra lifts
+    1                    1  185/48 (3.854)
+    2                    1  101/24 (4.208)
+    3                    1  7/2 (3.500)
+    4 or later           1  35/12 (2.917)
+
+    """
+  with_tool(() => {
+    expect run_command("--idle 2", input: input) == CommandResult { stdout: expected }
+  })
+}
+
+test "the idle moves allowed are a whole number from 1 to 5" with scenarios {
+  with_tool(() => {
+    refused = run_command("bay {each("--idle", "-i")} {each("6", "0", "-1", "1.5", "two", "")}")
+    expect refused.exit_code == 2 and refused.stdout == "" and refused.stderr.contains("--idle")
+    expect run_command("bay -i 1").stdout.contains("Idle crane: 1 move\n")
+  })
+}
+
+test "after a truck, the bay is drawn again once, with or without an idle move" with scenarios {
+  with_tool(() => {
+    (options, moves) = each(("-t A -i 1", "1 move"), ("-i 1 -t A -t C -t D -t B", "0 moves"))
+    (before, some(after)) = run_command("bay {options}").stdout.cut_text("Idle crane: {moves}\n")
+      else panic("the section is there")
+    expect before.count("Bay of") == 1 and after.count("Bay of") == 1
+    expect before.contains("Truck for") and not after.contains("Truck for")
+  })
+}
+
+test "idle time doesn't change a refusal" with scenarios {
+  with_tool(() => {
+    (options, input) = each(("", "height 2\nstack A:1 B:1"), ("-t B", small_bay), ("", "stack"))
+    refused = run_command(options, input: input)
+    expect refused.exit_code == 1 and run_command("--idle 5 {options}", input: input) == refused
+  })
+}

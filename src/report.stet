@@ -3,6 +3,7 @@ import unicode
 import ./arrival { Advice, Refusal, Span }
 import ./bay { Batch, Bay, Container, Flaw, max_containers }
 import ./bay_file { ParseError }
+import ./idle { Plan }
 import ./odds { Odds }
 import ./pickup { Pickup, WrongTruck }
 
@@ -29,13 +30,26 @@ fn label(container: Container) -> Text { "{container.name}:{container.batch}" }
 
 pub fn crane_steps(served: Pickup) -> Text {
   name = served.container.name
-  from = served.from + 1
   var text = "Truck for {name}: {served.moves.size.with_noun("extra lift", "extra lifts")}\n"
-  for move in served.moves {
-    text.add("  move {move.container.name} from stack {from} to stack {move.to + 1}\n")
-  }
+  for move in served.moves { text.add(move_line(move.container, served.from, move.to)) }
 
-  text + "  load {name} from stack {from}\n"
+  text + "  load {name} from stack {served.from + 1}\n"
+}
+
+fn move_line(container: Container, from: Size, to: Size) -> Text {
+  "  move {container.name} from stack {from + 1} to stack {to + 1}\n"
+}
+
+// Lists the last plan's moves, and what the best plan of up to each number of moves leaves.
+pub fn idle_advice(plans: [Plan]) -> Text {
+  moves = plans[plans.size - 1].moves
+  var text = "Idle crane: {moves.size.with_noun("move", "moves")}\n"
+  for move in moves { text.add(move_line(move.container, move.from, move.to)) }
+
+  var rows: List<List<Text>> = [["moves allowed", "expected extra lifts"]]
+  for allowed, plan in plans { rows.push(["{allowed}", expected(plan.odds)]) }
+
+  text + "\n" + unicode.format_table(rows, [:right])
 }
 
 pub fn odds_table(odds: Odds) -> Text {
