@@ -20,20 +20,47 @@ fn followed(plan: Plan, start: Bay) -> PlainPlan {
   }
 }
 
-fn check_against_model(height: Int, layout: Layout, allowance: Allowance) {
+fn takes_arrival(edit search: Search, bay: Bay, batch: Batch) -> Bool {
+  arrival.advise(edit search, bay, batch) is :put_on(_, _)
+}
+
+fn check_against_model(height: Int, layout: Layout, allowance: Allowance, coming: Batch?) {
   bay = bay_of(height, layout) catch _ { return }
   var search = Search.new()
-  plans = best_plans(edit search, bay, allowance).map(plan => followed(plan, bay))
-  expect (height, layout, plans)
-    == (height, layout, plain_idle.best_plans(height, layout, allowance))
+  found = advise(edit search, bay, allowance, coming)
+  is_taken = coming is some(batch) and takes_arrival(edit search, found.advised().bay, batch)
+  expect found.awaited == if is_taken { coming } else { none }
+  expect (height, layout, coming, found.plans.map(plan => followed(plan, bay)))
+    == (height, layout, coming, plain_idle.best_plans(height, layout, allowance, found.awaited))
 }
+
+// No arrival, or one in batch 1 to 4.
+fn arrival_of(number: u64) -> Batch? { Batch.of(Int(number % 5)) }
 
 test "every small bay gets the model's plans" {
   (height, stacks) = each((4, 1), (2, 2), (3, 2), (4, 2), (1, 3), (2, 3), (3, 3))
-  for layout in samples.all_layouts(height, stacks, 4) { check_against_model(height, layout, 3) }
+  for layout in samples.all_layouts(height, stacks, 4) {
+    for number in 0..5 {
+      check_against_model(height, layout, 3, arrival_of(u64(number)))
+    }
+  }
 }
 
 test "larger bays get the model's plans" (seed: u64) {
   (height, layout) = samples.random_layout(seed, 6 + Int(seed % 3))
-  check_against_model(height, layout, if layout.size <= 3 { 5 } else { 3 })
+  check_against_model(height, layout, if layout.size <= 3 { 5 } else { 3 }, arrival_of(seed))
+}
+
+test "no idle moves change whether a bay can take an arrival" {
+  (height, stacks) = each((2, 2), (3, 2), (4, 2), (2, 3))
+  var search = Search.new()
+  for layout in samples.all_layouts(height, stacks, 5) {
+    bay = bay_of(height, layout) catch _ { continue }
+    for (_, left) in plain_idle.all_plans(height, layout, 1) {
+      for batch in 1..=4 {
+        expect takes_arrival(edit search, bay_of(height, left), batch)
+          == takes_arrival(edit search, bay, batch)
+      }
+    }
+  }
 }

@@ -54,10 +54,10 @@ fn answer(text: Str, trucks: [Text], arrival_batch: Batch?, idle_time: Allowance
 
   var has_changed = not trucks.is_empty()
   if idle_time is some(allowance) {
-    plans = idle.best_plans(edit search, bay, allowance)
-    sections.push(report.idle_advice(plans))
-    bay = plans[allowance].bay
-    if not plans[allowance].moves.is_empty() { has_changed = true }
+    restacking = idle.advise(edit search, bay, allowance, arrival_batch)
+    sections.push(report.idle_advice(restacking))
+    bay = restacking.advised().bay
+    if not restacking.advised().moves.is_empty() { has_changed = true }
   }
 
   if has_changed { sections.push(report.drawing(bay)) }

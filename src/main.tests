@@ -714,3 +714,117 @@ test "idle time doesn't change a refusal" with scenarios {
     expect refused.exit_code == 1 and run_command("--idle 5 {options}", input: input) == refused
   })
 }
+
+test "idle moves prepare for the arrival" with scenarios {
+  input = "height 3\nstack A:1 B:3\nstack C:3 D:3\nstack E:2 F:3\n"
+  expected = """
+    Bay of 6 containers, height limit 3
+
+    tier 2  B:3  D:3  F:3
+    tier 1  A:1  C:3  E:2
+    stack   1    2    3
+
+    Idle crane: 2 moves
+      move B from stack 1 to stack 2
+      move A from stack 1 to stack 3
+
+    moves allowed  expected extra lifts with the arrival
+                0  581/120 (4.842)
+                1  461/120 (3.842)
+                2  341/120 (2.842)
+
+    Bay of 6 containers, height limit 3
+
+    tier 3  .  B:3  A:1
+    tier 2  .  D:3  F:3
+    tier 1  .  C:3  E:2
+    stack   1  2    3
+
+    Expected extra lifts: 55/24 (2.292), over 24 pickup orders
+
+    extra lifts  odds  percent
+              1   1/6   16.67%  #######
+              2   1/2   50.00%  ####################
+              3  5/24   20.83%  #########
+              4   1/8   12.50%  #####
+
+    Next arrival, in batch 3: put it on stack 1
+
+    stack  expected extra lifts
+        1  341/120 (2.842)
+
+    With the arrival on stack 1
+    Expected extra lifts: 341/120 (2.842), over 120 pickup orders
+
+    extra lifts    odds  percent
+              1    1/12    8.33%  ####
+              2     1/3   33.33%  ##############
+              3   19/60   31.67%  #############
+              4  23/120   19.17%  ########
+              5    3/40    7.50%  ###
+
+    """
+  with_tool(() => {
+    expect run_command("--idle 2 --arrival 3", input: input) == CommandResult { stdout: expected }
+  })
+}
+
+test "idle moves don't prepare for an arrival that a bay of eleven turns away" with scenarios {
+  expected = """
+    Bay of 11 containers, height limit 4
+
+    tier 3  C:3  F:3  K:2  .
+    tier 2  B:2  E:1  H:2  J:2
+    tier 1  A:1  D:2  G:3  I:1
+    stack   1    2    3    4
+
+    Idle crane: 4 moves
+      move J from stack 4 to stack 3
+      move I from stack 4 to stack 2
+      move C from stack 1 to stack 4
+      move B from stack 1 to stack 4
+
+    moves allowed  expected extra lifts
+                0  278/45 (6.178)
+                1  2861/480 (5.960)
+                2  311/60 (5.183)
+                3  251/60 (4.183)
+                4  313/90 (3.478)
+
+    Bay of 11 containers, height limit 4
+
+    tier 4  .    I:1  J:2  .
+    tier 3  .    F:3  K:2  .
+    tier 2  .    E:1  H:2  B:2
+    tier 1  A:1  D:2  G:3  C:3
+    stack   1    2    3    4
+
+    Expected extra lifts: 313/90 (3.478), over 4,320 pickup orders
+
+    extra lifts      odds  percent
+              1      1/18    5.56%  ###
+              2       2/9   22.22%  #########
+              3    47/180   26.11%  ###########
+              4   109/480   22.71%  ##########
+              5  209/1440   14.51%  ######
+              6    31/480    6.46%  ###
+              7   31/1440    2.15%  #
+              8     1/360    0.28%  #
+
+    Next arrival, in batch 2: use another bay (this one already has 11 containers)
+
+    """
+  with_tool(() => {
+    expect run_command("--idle 4 --arrival 2", input: bay_of_eleven)
+      == CommandResult { stdout: expected }
+  })
+}
+
+test "idle moves don't prepare for an arrival that could trap a container" with scenarios {
+  input = "height 3\nstack A:1 B:3 C:2\nstack D:4 E:2\nstack F:3 G:4\n"
+  with_tool(() => {
+    (start, _) = run_command("-i 3", input: input).stdout.cut_text("Next arrival")
+    expect run_command("-i 3 -a 2", input: input).stdout
+      == "{start}Next arrival, in batch 2: use another bay (there might be no room to dig out A)\n"
+  })
+}

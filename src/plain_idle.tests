@@ -7,11 +7,18 @@ import ./plain_search { PlainSearch }
 // extra lifts.
 pub data PlainPlan { moves: List<(Int, Int)>, layout: Layout, counts: List<Int> }
 
-// The best plan of up to each number of moves, from 0 to `most`.
-pub fn best_plans(height: Int, layout: Layout, most: Int) -> List<PlainPlan> {
+// The best plan of up to each number of moves, from 0 to `most`. The bay has to be able to take the
+// arrival, if there is one.
+pub fn best_plans(height: Int, layout: Layout, most: Int, arrival: Int?) -> List<PlainPlan> {
   var plain = PlainSearch { height }
   plans = all_plans(height, layout, most).map(((moves, left)) => {
-    PlainPlan { moves, layout: left, counts: plain.counts(left) }
+    counts = if arrival is some(batch) {
+      plain_search.best_of(plain.arrival_plans(left, batch)).counts
+    } else {
+      plain.counts(left)
+    }
+
+    PlainPlan { moves, layout: left, counts }
   })
 
   List.filled_by(most + 1, allowed => best_of(plans.filter(plan => plan.moves.size <= allowed)))
@@ -24,7 +31,7 @@ fn best_of(plans: [PlainPlan]) -> PlainPlan {
   }) else panic("making no move is a plan")
 }
 
-fn all_plans(height: Int, layout: Layout, most: Int) -> List<(List<(Int, Int)>, Layout)> {
+pub fn all_plans(height: Int, layout: Layout, most: Int) -> List<(List<(Int, Int)>, Layout)> {
   var plans: List<(List<(Int, Int)>, Layout)> = [([], layout)]
   if most == 0 { return plans }
   for from in 0..layout.size {

@@ -3,7 +3,7 @@ import unicode
 import ./arrival { Advice, Refusal, Span }
 import ./bay { Batch, Bay, Container, Flaw, max_containers }
 import ./bay_file { ParseError }
-import ./idle { Plan }
+import ./idle { Restacking }
 import ./odds { Odds }
 import ./pickup { Pickup, WrongTruck }
 
@@ -40,14 +40,15 @@ fn move_line(container: Container, from: Size, to: Size) -> Text {
   "  move {container.name} from stack {from + 1} to stack {to + 1}\n"
 }
 
-// Lists the last plan's moves, and what the best plan of up to each number of moves leaves.
-pub fn idle_advice(plans: [Plan]) -> Text {
-  moves = plans[plans.size - 1].moves
+// Lists the advised moves, and what the best plan of up to each number of moves leaves.
+pub fn idle_advice(restacking: Restacking) -> Text {
+  moves = restacking.advised().moves
   var text = "Idle crane: {moves.size.with_noun("move", "moves")}\n"
   for move in moves { text.add(move_line(move.container, move.from, move.to)) }
 
-  var rows: List<List<Text>> = [["moves allowed", "expected extra lifts"]]
-  for allowed, plan in plans { rows.push(["{allowed}", expected(plan.odds)]) }
+  with_what = if restacking.awaited is none { "" } else { " with the arrival" }
+  var rows: List<List<Text>> = [["moves allowed", "expected extra lifts{with_what}"]]
+  for allowed, plan in restacking.plans { rows.push(["{allowed}", expected(plan.odds)]) }
 
   text + "\n" + unicode.format_table(rows, [:right])
 }
