@@ -42,6 +42,17 @@ pub fn least_lifts(bay: Bay, spot: Spot) -> Int {
   parts
 }
 
+// The same, before the next truck is known, and after the best that some idle moves could do. Each
+// of those takes at most one box out of the way.
+pub fn least_after_moves(bay: Bay, moves: Size) -> Int {
+  var parts = 0
+  for stack in bay.stacks {
+    for tier in 0..stack.size { parts += chance_of_move(stack[..tier], stack[tier].batch) }
+  }
+
+  max(parts - moves * parts_per_lift, 0)
+}
+
 // The same bounds, for claims. `bound_is_safe` proves that no plan takes fewer lifts.
 pub spec fn digging_bound(layout: [[Batch]], from: Int, tier: Int) -> Int {
   require ideal.has_box_at(layout, from, tier)

@@ -6,3 +6,9 @@ test "each box counts for its chance of being in the way" {
   bay = bay_of(4, [[1, 1, 3, 2], [2, 3], [2, 2, 2]])
   expect least_lifts(bay, Spot { stack: 0, tier: 1 }) * 6 == (3 * 6 + 3 + 4) * parts_per_lift
 }
+
+test "each idle move can take one box out of the way" {
+  bay = bay_of(4, [[1, 1, 3], [2, 3]])
+  expect [0, 1, 2, 3].map(moves => least_after_moves(bay, moves) * 2 / parts_per_lift)
+    == [5, 3, 1, 0]
+}

@@ -1,8 +1,9 @@
 // Plans the moves that the crane makes while it's idle, before the next truck comes.
 import ./arrival
 import ./bay { Batch, Bay, Container }
+import ./bound { parts_per_lift }
 import ./odds { Odds }
-import ./search { Search }
+import ./search { Search, Shape }
 
 // The number of moves that the crane has time for.
 pub type Allowance = Int where 1 <= it <= 5
@@ -32,7 +33,13 @@ pub fn advise(edit search: Search, bay: Bay, allowance: Allowance, coming: Batch
 
 // Tries shorter plans first, and plans of one length in the order of their stacks' numbers. That's
 // how ties are settled, so a plan has to beat the best so far to replace it.
-type Planner { awaited: Batch?, best: Plan }
+type Planner {
+  awaited: Batch?,
+  best: Plan,
+  // The most moves that have been tried from each shape of bay. A later plan that comes to it with
+  // no more in hand can only match one that's shorter or earlier.
+  tried: Map<Shape, Size> = Map(),
+}
 
 // Begins with the plan of no moves. Moves never change whether the bay can take an arrival: a
 // container that it would trap has no slot to be moved to, and one that's moved leaves a slot free.
@@ -46,7 +53,20 @@ fn Planner.new(edit search: Search, bay: Bay, coming: Batch?) -> Planner {
 
 // Tries the plans that go on from `bay`, which `moves` have led to, with just `more` moves.
 fn Planner.try_moves(edit self, edit search: Search, bay: Bay, moves: List<Move>, more: Size) {
-  if more == 0 { return @weigh(edit search, bay, moves) }
+  if not @could_win(moves.size + more, bound.least_after_moves(bay, more)) { return }
+  shape = Shape.of(bay)
+  if @tried.get(shape) is some(most) and most >= more { return }
+
+  if more == 0 {
+    @weigh(edit search, bay, moves)
+  } else {
+    @try_each_move(edit search, bay, moves, more)
+  }
+
+  @tried[shape] = more
+}
+
+fn Planner.try_each_move(edit self, edit search: Search, bay: Bay, moves: List<Move>, more: Size) {
   for from in 0..bay.stacks.size {
     if not bay.has_box_on(from) { continue }
     for to in 0..bay.stacks.size {
@@ -60,22 +80,32 @@ fn Planner.try_moves(edit self, edit search: Search, bay: Bay, moves: List<Move>
 
 // Weighs a plan that's complete, with the arrival on each stack in turn.
 fn Planner.weigh(edit self, edit search: Search, bay: Bay, moves: List<Move>) {
-  batch = @awaited else return @consider(search.odds(bay), bay, moves)
+  batch = @awaited else return @consider(edit search, bay, moves, bay)
   for at in 0..bay.stacks.size {
     if not bay.has_room_on(at) { continue }
     var filled = bay
     filled.receive(Container { name: "the arrival", batch }, at)
-    @consider(search.odds(filled), bay, moves)
+    @consider(edit search, bay, moves, filled)
   }
 }
 
-// Keeps the plan if it's the best so far.
-fn Planner.consider(edit self, odds: Odds, bay: Bay, moves: List<Move>) {
-  is_better = if moves.size == @best.moves.size {
-    odds.is_better_than(@best.odds)
-  } else {
-    odds.total_lifts() < @best.odds.total_lifts()
+// Keeps the plan if it's the best so far. `judged` is its bay with any arrival in it.
+fn Planner.consider(edit self, edit search: Search, bay: Bay, moves: List<Move>, judged: Bay) {
+  if not @could_win(moves.size, bound.least_after_moves(judged, 0)) { return }
+  odds = search.odds(judged)
+  if odds.total_lifts() <= @lifts_allowed(moves.size) and odds.is_better_than(@best.odds) {
+    @best = Plan { moves, bay, odds }
   }
+}
 
-  if is_better { @best = Plan { moves, bay, odds } }
+// The most lifts, over all the orders, that a plan of this length can leave and still win. A tie
+// can only be won by as few moves and a milder worst case, and none is milder than a certainty.
+fn Planner.lifts_allowed(self, length: Int) -> Int {
+  can_win_tie = length == @best.moves.size and not @best.odds.is_certain()
+  @best.odds.total_lifts() - if can_win_tie { 0 } else { 1 }
+}
+
+// `least` is a lower bound on the plan's expected lifts, in parts of a lift.
+fn Planner.could_win(self, length: Int, least: Int) -> Bool {
+  least * @best.odds.orders() <= @lifts_allowed(length) * parts_per_lift
 }

@@ -51,6 +51,11 @@ test "larger bays get the model's plans" (seed: u64) {
   check_against_model(height, layout, if layout.size <= 3 { 5 } else { 3 }, arrival_of(seed))
 }
 
+test "bays of ten and eleven get the model's plans" (seed: u64) {
+  (height, layout) = samples.close_contest(seed, each(10, 11))
+  check_against_model(height, layout, 2, arrival_of(seed))
+}
+
 test "no idle moves change whether a bay can take an arrival" {
   (height, stacks) = each((2, 2), (3, 2), (4, 2), (2, 3))
   var search = Search.new()

@@ -828,3 +828,71 @@ test "idle moves don't prepare for an arrival that could trap a container" with 
       == "{start}Next arrival, in batch 2: use another bay (there might be no room to dig out A)\n"
   })
 }
+
+test "the truck comes first, then the idle moves, and then the arrival" with scenarios {
+  expected = """
+    Bay of 11 containers, height limit 4
+
+    tier 3  C:3  F:3  K:2  .
+    tier 2  B:2  E:1  H:2  J:2
+    tier 1  A:1  D:2  G:3  I:1
+    stack   1    2    3    4
+
+    Truck for E: 1 extra lift
+      move F from stack 2 to stack 3
+      load E from stack 2
+
+    Idle crane: 5 moves
+      move J from stack 4 to stack 2
+      move I from stack 4 to stack 2
+      move C from stack 1 to stack 4
+      move F from stack 3 to stack 4
+      move B from stack 1 to stack 4
+
+    moves allowed  expected extra lifts with the arrival
+                0  51/8 (6.375)
+                1  23/4 (5.750)
+                2  43/8 (5.375)
+                3  427/120 (3.558)
+                4  307/120 (2.558)
+                5  2
+
+    Bay of 10 containers, height limit 4
+
+    tier 3  .    I:1  K:2  B:2
+    tier 2  .    J:2  H:2  F:3
+    tier 1  A:1  D:2  G:3  C:3
+    stack   1    2    3    4
+
+    Expected extra lifts: 3/2 (1.500), over 1,440 pickup orders
+
+    extra lifts  odds  percent
+              0   1/8   12.50%  #####
+              1   3/8   37.50%  ###############
+              2   3/8   37.50%  ###############
+              3   1/8   12.50%  #####
+
+    Next arrival, in batch 2: put it on stack 4
+
+    stack  expected extra lifts
+        1  3
+        2  57/20 (2.850)
+        3  23/10 (2.300)
+        4  2
+
+    With the arrival on stack 4
+    Expected extra lifts: 2, over 8,640 pickup orders
+
+    extra lifts  odds  percent
+              0  1/16    6.25%  ###
+              1   1/4   25.00%  ##########
+              2   3/8   37.50%  ###############
+              3   1/4   25.00%  ##########
+              4  1/16    6.25%  ###
+
+    """
+  options = each("--idle 5 --truck E --arrival 2", "-a 2 -t E -i 5")
+  with_tool(() => {
+    expect run_command(options, input: bay_of_eleven) == CommandResult { stdout: expected }
+  })
+}

@@ -38,6 +38,9 @@ spec fn lifts_in(counts: [Int]) -> Int {
   lifts_in(counts[..counts.size - 1]) + (counts.size - 1) * last
 }
 
+// Whether every order takes the same number of lifts.
+pub fn Odds.is_certain(self) -> Bool { @counts.count(count => count > 0) == 1 }
+
 // Adds the orders that begin with another truck.
 pub fn Odds.add(edit self, other: Odds) {
   claim every lifts: Int {

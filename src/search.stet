@@ -39,9 +39,9 @@ spec fn fewest_via(bay: Bay, spot: Spot, to: Int) -> Int {
 }
 
 // All that a bay's odds depend on. The containers' names and the order of the stacks don't matter.
-type Shape { height: Int, stacks: List<List<Batch>> }
+pub type Shape { pub readonly height: Int, pub readonly stacks: List<List<Batch>> }
 
-fn Shape.of(bay: Bay) -> Shape {
+pub fn Shape.of(bay: Bay) -> Shape {
   claim result.height == bay.height and ideal.are_equivalent(result.stacks, bay.layout())
 
   var stacks = bay.stacks.map(batches)
