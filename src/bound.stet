@@ -42,7 +42,27 @@ pub fn least_lifts(bay: Bay, spot: Spot) -> Int {
   parts
 }
 
-// The same, before the next truck is known, and after the best that some idle moves could do. Each
+// A closer bound than `least_lifts`, and a slower one. Wherever a box above `spot` is set down, it
+// has some chance of being moved again, and the other boxes can only add to that.
+pub fn least_with_second_moves(bay: Bay, spot: Spot) -> Int {
+  proved require bay.is_due(spot)
+
+  above = bay.stacks[spot.stack][spot.tier + 1..]
+  chances = above.map(container => least_chance(bay, spot.stack, container.batch))
+  least_lifts(bay, spot) + chances.sum()
+}
+
+// The lowest chance of a move that any stack but `from` can offer a box of this batch.
+fn least_chance(bay: Bay, from: Size, batch: Batch) -> Int {
+  var least = parts_per_lift
+  for to, stack in bay.stacks {
+    if to != from and bay.has_room_on(to) { least = min(least, chance_of_move(stack, batch)) }
+  }
+
+  least
+}
+
+// A bound before the next truck is known, and after the best that some idle moves could do. Each
 // of those takes at most one box out of the way.
 pub fn least_after_moves(bay: Bay, moves: Size) -> Int {
   var parts = 0

@@ -92,10 +92,8 @@ fn Planner.weigh(edit self, edit search: Search, bay: Bay, moves: List<Move>) {
 // Keeps the plan if it's the best so far. `judged` is its bay with any arrival in it.
 fn Planner.consider(edit self, edit search: Search, bay: Bay, moves: List<Move>, judged: Bay) {
   if not @could_win(moves.size, bound.least_after_moves(judged, 0)) { return }
-  odds = search.odds(judged)
-  if odds.total_lifts() <= @lifts_allowed(moves.size) and odds.is_better_than(@best.odds) {
-    @best = Plan { moves, bay, odds }
-  }
+  odds = search.odds_within(judged, @best.odds.orders(), @lifts_allowed(moves.size)) else return
+  if odds.is_better_than(@best.odds) { @best = Plan { moves, bay, odds } }
 }
 
 // The most lifts, over all the orders, that a plan of this length can leave and still win. A tie

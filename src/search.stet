@@ -94,6 +94,23 @@ pub fn Search.odds(edit self, bay: Bay) -> Odds {
   odds
 }
 
+// The same odds, or none if all the bay's `orders` together take more than `most` lifts. Finding
+// that out is usually much quicker than finding the odds. It begins with a bound for each truck
+// that can come next, and replaces one at a time with the exact number, until the total is too
+// high.
+pub fn Search.odds_within(edit self, bay: Bay, orders: Int, most: Int) -> Odds? {
+  due = bay.due()
+  bounds = due.map(spot => bound.least_with_second_moves(bay, spot) * (orders / due.size))
+  var least = bounds.sum()
+  for at, spot in due {
+    if least > most * parts_per_lift { return none }
+    least += @dig(bay, spot).total_lifts() * parts_per_lift - bounds[at]
+  }
+
+  odds = @odds(bay)
+  if odds.total_lifts() > most { none } else { odds }
+}
+
 // The best stack for the top box above `spot`, now that a truck has come for the container there.
 pub fn Search.best_place(edit self, bay: Bay, spot: Spot) -> Size {
   proved require bay.is_due(spot) and bay.boxes_above(spot) > 0

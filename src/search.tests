@@ -81,3 +81,13 @@ test "the two models agree" (seed: u64) {
   var plain = PlainSearch { height }
   expect (height, layout, plain.counts(layout)) == (height, layout, listed)
 }
+
+test "a limit on the lifts only hides odds that are over it" (seed: u64) {
+  (height, layout) = samples.close_contest(seed, each(0, 5, 9))
+  var plain = PlainSearch { height }, search = Search.new()
+  bay = bay_of(height, layout)
+  expected = plain.counts(layout)
+  lifts = model.total(expected)
+  expect search.odds_within(bay, expected.sum(), lifts - 1) is none
+  expect search.odds_within(bay, expected.sum(), lifts)?.counts == expected
+}
