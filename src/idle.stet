@@ -1,6 +1,6 @@
 // Plans the moves that the crane makes while it's idle, before the next truck comes.
 import ./arrival
-import ./bay { Batch, Bay, Container }
+import ./bay { Batch, Bay, Container, Stack }
 import ./bound { parts_per_lift }
 import ./odds { Odds }
 import ./search { Search, Shape }
@@ -21,14 +21,42 @@ pub data Restacking { plans: List<Plan>, awaited: Batch? }
 pub fn Restacking.advised(self) -> read Plan { @plans[@plans.size - 1] }
 
 pub fn advise(edit search: Search, bay: Bay, allowance: Allowance, coming: Batch?) -> Restacking {
-  var planner = Planner.new(edit search, bay, coming)
-  var plans: List<Plan> = [planner.best]
-  for length in 1..=allowance {
-    planner.try_moves(edit search, bay, [], length)
-    plans.push(planner.best)
+  (narrow, kept) = narrowed(bay)
+  var planner = Planner.new(edit search, narrow, coming), plans = List<Plan>()
+  for length in 0..allowance + 1 {
+    planner.try_moves(edit search, narrow, [], length)
+    plans.push(widened(planner.best, bay, kept))
   }
 
   Restacking { plans, awaited: planner.awaited }
+}
+
+// The bay without the empty stacks that no plan needs, and the numbers of the stacks that are kept.
+// The first empty ones stay, one for each container and an arrival, so ties go the same way.
+fn narrowed(bay: Bay) -> (Bay, List<Size>) {
+  var stacks = List<Stack>(), kept = List<Size>(), spare = bay.size() + 1
+  for at, stack in bay.stacks {
+    if stack.is_empty() {
+      if spare == 0 { continue }
+      spare -= 1
+    }
+
+    stacks.push(stack)
+    kept.push(at)
+  }
+
+  (Bay.new(bay.height, stacks) catch _ { panic("an empty stack can take any box") }, kept)
+}
+
+// Makes a plan's moves, which are for the narrowed bay, in the whole one.
+fn widened(plan: Plan, take bay: Bay, kept: [Size]) -> Plan {
+  var moves = List<Move>()
+  for move in plan.moves {
+    (from, to) = (kept[move.from], kept[move.to])
+    moves.push(Move { container: bay.shift(from, to), from, to })
+  }
+
+  Plan { moves, bay, odds: plan.odds }
 }
 
 // Tries shorter plans first, and plans of one length in the order of their stacks' numbers. That's

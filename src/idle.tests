@@ -1,3 +1,4 @@
+import random
 import ./model { Layout }
 import ./plain_idle { PlainPlan }
 import ./samples { bay_of }
@@ -54,6 +55,13 @@ test "larger bays get the model's plans" (seed: u64) {
 test "bays of ten and eleven get the model's plans" (seed: u64) {
   (height, layout) = samples.close_contest(seed, each(10, 11))
   check_against_model(height, layout, 2, arrival_of(seed))
+}
+
+test "a bay with empty stacks to spare gets the model's plans" (seed: u64) {
+  (height, stacks) = samples.close_contest(seed, 4)
+  var rng = random.new(seed), layout = stacks + List.filled(5, List<Int>())
+  rng.shuffle(edit layout)
+  check_against_model(height, layout, 3, arrival_of(seed))
 }
 
 test "no idle moves change whether a bay can take an arrival" {
