@@ -94,6 +94,13 @@ pub proof fn empty_stack_is_enough(height: Int, stacks: [Stack]) {
   }
 }
 
+pub proof fn has_room_to_dig(bay: Bay, spot: Spot) {
+  require bay.is_due(spot)
+  claim ideal.can_dig(bay.height, bay.layout(), spot.tier)
+
+  prove leaving_before(bay.stacks, bay.at(spot).batch) == 0
+}
+
 pub spec fn Bay.layout(self) -> [[Batch]] { ideal.layout_of(@stacks) }
 
 // The number of containers.
@@ -118,14 +125,30 @@ pub fn Bay.due(self) -> List<Spot> {
     if @is_due(spot) { result.has(spot) }
   }
 
+  // Each is there once, so what's added up over them is added up over all the orders.
+  spec layout = @layout()
+  claim result.sum(spot => ideal.fewest_if_due(@height, layout, spot.stack, spot.tier))
+    == ideal.fewest_lifts(@height, layout)
+  claim result.size == layout.sum(stack => stack.count_of(ideal.earliest_in(layout)))
+
   var spots = List<Spot>()
   for at, stack in @stacks {
+    invariant spots.sum(spot => ideal.fewest_if_due(@height, layout, spot.stack, spot.tier))
+      == ideal.fewest_in_stacks(@height, layout, at)
+    invariant spots.size == layout[..at].sum(each => each.count_of(ideal.earliest_in(layout)))
+
+    spec before = spots.size
     for tier in 0..stack.size {
+      invariant spots.sum(spot => ideal.fewest_if_due(@height, layout, spot.stack, spot.tier))
+        == ideal.fewest_in_stacks(@height, layout, at)
+          + ideal.fewest_in_stack(@height, layout, at, tier)
+      invariant spots.size == before + layout[at][..tier].count_of(ideal.earliest_in(layout))
       invariant every seen: Spot {
         if (seen.stack, seen.tier) < (at, tier) and @is_due(seen) { spots.has(seen) }
       }
 
       spot = Spot { stack: at, tier }
+      proof ideal.due_has_share(layout, at, tier, ideal.earliest_in(layout), ideal.share_in(layout))
       if @is_due(spot) { spots.push(spot) }
     }
   }

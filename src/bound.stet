@@ -1,6 +1,6 @@
 // A lower bound on the extra lifts, which lets the search skip hopeless places. Whatever the crane
 // does, a box has to be moved at least once if a container under it leaves first.
-import ./bay { Batch, Bay, Container, Spot }
+import ./bay { Batch, Bay, Container, Spot, has_room_to_dig }
 import ./ideal
 
 part proofs/bound
@@ -46,14 +46,21 @@ pub fn least_lifts(bay: Bay, spot: Spot) -> Int {
 // has some chance of being moved again, and the other boxes can only add to that.
 pub fn least_with_second_moves(bay: Bay, spot: Spot) -> Int {
   proved require bay.is_due(spot)
+  claim result * ideal.orders_beginning(bay.layout(), spot.stack, spot.tier)
+    <= ideal.fewest_digging(bay.height, bay.layout(), spot.stack, spot.tier) * parts_per_lift
 
   above = bay.stacks[spot.stack][spot.tier + 1..]
   chances = above.map(container => least_chance(bay, spot.stack, container.batch))
+  proof has_room_to_dig(bay, spot)
+  proof second_moves_are_safe(bay.height, bay.layout(), spot.stack, spot.tier, chances)
   least_lifts(bay, spot) + chances.sum()
 }
 
 // The lowest chance of a move that any stack but `from` can offer a box of this batch.
 fn least_chance(bay: Bay, from: Size, batch: Batch) -> Int {
+  claim 0 <= result <= parts_per_lift
+  claim is_least_chance(bay.height, bay.layout(), from, batch, result)
+
   var least = parts_per_lift
   for to, stack in bay.stacks {
     if to != from and bay.has_room_on(to) { least = min(least, chance_of_move(stack, batch)) }
@@ -65,9 +72,19 @@ fn least_chance(bay: Bay, from: Size, batch: Batch) -> Int {
 // A bound before the next truck is known, and after the best that some idle moves could do. Each
 // of those takes at most one box out of the way.
 pub fn least_after_moves(bay: Bay, moves: Size) -> Int {
+  spec layout = bay.layout()
+  claim result == moving_bound(layout, moves)
+
   var parts = 0
-  for stack in bay.stacks {
-    for tier in 0..stack.size { parts += chance_of_move(stack[..tier], stack[tier].batch) }
+  for at, stack in bay.stacks {
+    invariant parts == layout_bound(layout[..at])
+
+    spec before = parts
+    for tier in 0..stack.size {
+      invariant parts == before + stack_bound(layout[at][..tier])
+
+      parts += chance_of_move(stack[..tier], stack[tier].batch)
+    }
   }
 
   max(parts - moves * parts_per_lift, 0)
@@ -79,6 +96,10 @@ pub spec fn digging_bound(layout: [[Batch]], from: Int, tier: Int) -> Int {
 
   (layout[from].size - 1 - tier) * parts_per_lift
     + layout_bound(layout.with_item_at(from, layout[from][..tier]))
+}
+
+pub spec fn moving_bound(layout: [[Batch]], moves: Int) -> Int {
+  max(layout_bound(layout) - moves * parts_per_lift, 0)
 }
 
 spec fn layout_bound(layout: [[Batch]]) -> Int { layout.sum(stack => stack_bound(stack)) }

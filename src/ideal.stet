@@ -134,8 +134,19 @@ pub spec fn fewest_via(height: Int, layout: [[Batch]], from: Int, tier: Int, to:
     + fewest_digging(height, shifted(layout, from, to), from, tier)
 }
 
+// The same as `fewest_digging`, but 0 for a container whose truck can't come next.
+pub spec fn fewest_if_due(height: Int, layout: [[Batch]], from: Int, tier: Int) -> Int {
+  if is_due(layout, from, tier) { fewest_digging(height, layout, from, tier) } else { 0 }
+}
+
 pub spec fn is_buried(layout: [[Batch]], from: Int, tier: Int) -> Bool {
   has_box_at(layout, from, tier) and has_box_at(layout, from, tier + 1)
+}
+
+// The bay has a free slot for every slot above this tier, so the crane can't get stuck digging to
+// it.
+pub spec fn can_dig(height: Int, layout: [[Batch]], tier: Int) -> Bool {
+  layout.sum(stack => height - stack.size) >= height - 1 - tier
 }
 
 pub spec fn can_take(height: Int, layout: [[Batch]], from: Int, to: Int) -> Bool {

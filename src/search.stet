@@ -99,10 +99,31 @@ pub fn Search.odds(edit self, bay: Bay) -> Odds {
 // that can come next, and replaces one at a time with the exact number, until the total is too
 // high.
 pub fn Search.odds_within(edit self, bay: Bay, orders: Int, most: Int) -> Odds? {
+  spec layout = bay.layout()
+  proved require orders == ideal.pickup_orders(layout)
+  claim (result is none) == (ideal.fewest_lifts(bay.height, layout) > most)
+  claim if result is some(odds) { ideal_odds(odds, bay.height, layout) }
+
   due = bay.due()
+  prove every spot in due { orders_at(bay, spot) == orders / due.size } by {
+    ideal.due_has_share(
+      layout,
+      spot.stack,
+      spot.tier,
+      ideal.earliest_in(layout),
+      ideal.share_in(layout),
+    )
+    prove orders == ideal.share_in(layout) * due.size
+  }
+
   bounds = due.map(spot => bound.least_with_second_moves(bay, spot) * (orders / due.size))
+  spec exact = due.map(spot => ideal.fewest_if_due(bay.height, layout, spot.stack, spot.tier))
+  prove every at in 0..due.size { bounds[at] <= exact[at] * parts_per_lift }
   var least = bounds.sum()
   for at, spot in due {
+    invariant least == exact[..at].sum() * parts_per_lift + bounds[at..].sum()
+
+    prove bounds[at..].sum() <= exact[at..].sum() * parts_per_lift
     if least > most * parts_per_lift { return none }
     least += @dig(bay, spot).total_lifts() * parts_per_lift - bounds[at]
   }

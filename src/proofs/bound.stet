@@ -121,3 +121,69 @@ proof fn layout_bound_is_safe(height: Int, layout: [[Batch]]) {
     ideal.no_boxes_no_lifts(height, layout)
   }
 }
+
+// No stack that can take a box from stack `from` gives this batch a lower chance of a move.
+spec fn is_least_chance(
+  height: Int,
+  layout: [[Batch]],
+  from: Int,
+  batch: Batch,
+  chance: Int,
+) -> Bool {
+  every to in 0..layout.size {
+    if ideal.can_take(height, layout, from, to) { chance <= exact_chance(layout[to], batch) }
+  }
+}
+
+proof fn chance_grows(under: [Batch], added: Batch, batch: Batch) {
+  claim exact_chance(under + [added], batch) >= exact_chance(under, batch)
+}
+
+// `chances` has one for each box above the tier, from the ground up.
+proof fn second_moves_are_safe(
+  height: Int,
+  layout: [[Batch]],
+  from: Int,
+  tier: Int,
+  chances: [Int],
+) {
+  require ideal.has_box_at(layout, from, tier), chances.size == layout[from].size - 1 - tier
+  require ideal.can_dig(height, layout, tier)
+  require every at, chance in chances {
+    is_least_chance(height, layout, from, layout[from][tier + 1 + at], chance)
+  }
+
+  decreases chances.size
+
+  spec orders = ideal.orders_beginning(layout, from, tier)
+  spec least = digging_bound(layout, from, tier) + chances.sum()
+  claim least * orders <= ideal.fewest_digging(height, layout, from, tier) * parts_per_lift
+
+  if chances.size == 0 {
+    bound_is_safe(height, layout, from, tier)
+  } else {
+    ideal.digging_takes_best_place(height, layout, from, tier)
+    prove any to in 0..layout.size { to != from and layout[to].size < height }
+    prove every to in 0..layout.size {
+      if ideal.can_take(height, layout, from, to) {
+        least * orders <= ideal.fewest_via(height, layout, from, tier, to) * parts_per_lift
+      }
+    } by {
+      next = ideal.shifted(layout, from, to)
+      rest = chances[..chances.size - 1]
+      top = layout[from][layout[from].size - 1]
+      ideal.shift_keeps_orders(layout, from, tier, to)
+      bound_after_shift(layout, from, tier, to)
+      prove every at, chance in rest {
+        is_least_chance(height, next, from, next[from][tier + 1 + at], chance)
+      } by {
+        chance_grows(layout[to], top, layout[from][tier + 1 + at])
+      }
+
+      second_moves_are_safe(height, next, from, tier, rest)
+      later = digging_bound(next, from, tier) + rest.sum()
+      prove least <= later + parts_per_lift
+      prove least * orders <= later * orders + parts_per_lift * orders
+    }
+  }
+}
