@@ -3,7 +3,7 @@
 // the ground up.
 import ./bay { Batch, Stack }
 
-part proofs/orders, proofs/symmetry
+part proofs/idle_moves, proofs/orders, proofs/symmetry
 
 pub spec fn layout_of(stacks: [Stack]) -> [[Batch]] {
   stacks.map(stack => stack.map(container => container.batch))
@@ -151,4 +151,43 @@ pub spec fn can_dig(height: Int, layout: [[Batch]], tier: Int) -> Bool {
 
 pub spec fn can_take(height: Int, layout: [[Batch]], from: Int, to: Int) -> Bool {
   0 <= to < layout.size and to != from and layout[to].size < height
+}
+
+// Whether the crane can move the top box of stack `from` to stack `to`.
+pub spec fn can_shift(height: Int, layout: [[Batch]], from: Int, to: Int) -> Bool {
+  has_box_at(layout, from, 0) and can_take(height, layout, from, to)
+}
+
+// The number of pickup orders once any arrival is in, which is the same wherever it's put.
+pub spec fn orders_with(layout: [[Batch]], arrival: Batch?) -> Int {
+  batch = arrival else return pickup_orders(layout)
+  pickup_orders(layout + [[batch]])
+}
+
+// The layout takes at least this many extra lifts over all its orders, wherever any arrival is put.
+pub spec fn takes_at_least(height: Int, layout: [[Batch]], arrival: Batch?, lifts: Int) -> Bool {
+  batch = arrival else return fewest_lifts(height, layout) >= lifts
+  every to in 0..layout.size {
+    if layout[to].size < height { fewest_lifts(height, received(layout, to, batch)) >= lifts }
+  }
+}
+
+// The same, after any plan of up to this many idle moves.
+pub spec fn no_plan_beats(
+  height: Int,
+  layout: [[Batch]],
+  arrival: Batch?,
+  moves: Int,
+  lifts: Int,
+) -> Bool {
+  decreases max(moves, 0)
+
+  takes_at_least(height, layout, arrival, lifts)
+    and (moves <= 0 or every from in 0..layout.size {
+      every to in 0..layout.size {
+        if can_shift(height, layout, from, to) {
+          no_plan_beats(height, shifted(layout, from, to), arrival, moves - 1, lifts)
+        }
+      }
+    })
 }

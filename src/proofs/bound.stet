@@ -187,3 +187,56 @@ proof fn second_moves_are_safe(
     }
   }
 }
+
+// No plan of idle moves beats `lifts`, if one lift fewer would be below the bound.
+pub proof fn moving_bound_is_safe(
+  height: Int,
+  layout: [[Batch]],
+  arrival: Batch?,
+  moves: Int,
+  least: Int,
+  lifts: Int,
+) {
+  require moves >= 0, least <= moving_bound(layout, moves)
+  require (lifts - 1) * parts_per_lift < least * ideal.orders_with(layout, arrival)
+  decreases moves
+  claim ideal.no_plan_beats(height, layout, arrival, moves, lifts)
+
+  if arrival is some(batch) {
+    prove every to in 0..layout.size {
+      ideal.fewest_lifts(height, ideal.received(layout, to, batch)) >= lifts
+    } by {
+      filled = ideal.received(layout, to, batch)
+      ideal.orders_with_arrival(layout, to, batch)
+      prove layout_bound(filled) >= layout_bound(layout)
+      lower_bound_is_safe(height, filled, least)
+    }
+  } else {
+    lower_bound_is_safe(height, layout, least)
+  }
+
+  if moves > 0 {
+    prove every from in 0..layout.size {
+      every to in 0..layout.size {
+        if ideal.can_shift(height, layout, from, to) {
+          ideal.no_plan_beats(height, ideal.shifted(layout, from, to), arrival, moves - 1, lifts)
+        }
+      }
+    } by {
+      next = ideal.shifted(layout, from, to)
+      ideal.moves_keep_orders(layout, arrival, from, to)
+      prove layout_bound(ideal.lifted(layout, from)) >= layout_bound(layout) - parts_per_lift
+      prove layout_bound(next) >= layout_bound(ideal.lifted(layout, from))
+      moving_bound_is_safe(height, next, arrival, moves - 1, least, lifts)
+    }
+  }
+}
+
+pub proof fn lower_bound_is_safe(height: Int, layout: [[Batch]], least: Int) {
+  require least <= moving_bound(layout, 0)
+  claim ideal.fewest_lifts(height, layout) * parts_per_lift >= least * ideal.pickup_orders(layout)
+
+  prove least <= layout_bound(layout)
+
+  layout_bound_is_safe(height, layout)
+}
