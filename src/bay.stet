@@ -94,6 +94,16 @@ pub proof fn empty_stack_is_enough(height: Int, stacks: [Stack]) {
   }
 }
 
+// Wherever it stands, it leaves a slot to spare for an arrival too.
+pub proof fn empty_stack_leaves_slack(height: Int, stacks: [Stack]) {
+  require every stack in stacks { stack.size <= height }
+  claim if stacks.has([]) {
+    every batch: Batch {
+      every tier in 0..height { exact_slack(height, stacks, batch, tier) > 0 }
+    }
+  }
+}
+
 pub proof fn has_room_to_dig(bay: Bay, spot: Spot) {
   require bay.is_due(spot)
   claim ideal.can_dig(bay.height, bay.layout(), spot.tier)
@@ -219,9 +229,13 @@ pub fn Bay.trapped_by(self, arrival: Batch) -> Container? {
 }
 
 pub spec fn Bay.can_spare_slot(self, arrival: Batch) -> Bool {
-  every stack in @stacks {
+  has_spare_slot(@height, @stacks, arrival)
+}
+
+spec fn has_spare_slot(height: Int, stacks: [Stack], arrival: Batch) -> Bool {
+  every stack in stacks {
     every tier in 0..stack.size {
-      stack[tier].batch > arrival or exact_slack(@height, @stacks, stack[tier].batch, tier) > 0
+      stack[tier].batch > arrival or exact_slack(height, stacks, stack[tier].batch, tier) > 0
     }
   }
 }
@@ -243,10 +257,53 @@ pub fn Bay.shift(edit self, from: Size, to: Size) -> Container {
 
   claim every container: Container { copies(@stacks, container) == copies(old @stacks, container) }
   claim @layout() == ideal.shifted((old self).layout(), from, to)
+  claim every arrival: Batch {
+    @can_spare_slot(arrival) == (old self).can_spare_slot(arrival)
+  }
 
   container = @stacks[from].pop() else panic("the stack has a box")
   @stacks[to].push(container)
+  proof shift_keeps_spare_slots(@height, old @stacks, @stacks, from, to, container)
+  proof shift_keeps_spare_slots(@height, @stacks, old @stacks, to, from, container)
   container
+}
+
+// The box that's moved leaves a slot free behind it, and no other's slack changes.
+proof fn shift_keeps_spare_slots(
+  height: Int,
+  before: [Stack],
+  after: [Stack],
+  from: Int,
+  to: Int,
+  moved: Container,
+) {
+  require before.size == after.size, 0 <= from < before.size, 0 <= to < before.size, from != to
+  require before[from] == after[from] + [moved], after[to] == before[to] + [moved]
+  require after == before.with_item_at(from, after[from]).with_item_at(to, after[to])
+  require every stack in before + after { stack.size <= height }
+  claim every arrival: Batch {
+    if has_spare_slot(height, before, arrival) { has_spare_slot(height, after, arrival) }
+  }
+
+  prove free_slots(height, after) == free_slots(height, before)
+  prove every batch: Batch {
+    leaving_before(after, batch) == leaving_before(before, batch)
+  }
+
+  prove free_slots(height, after) >= (height - after[from].size) + (height - after[to].size)
+  prove exact_slack(height, after, moved.batch, before[to].size) > 0
+  prove every arrival: Batch {
+    every at in 0..after.size {
+      every tier in 0..after[at].size {
+        if has_spare_slot(height, before, arrival) and after[at][tier].batch <= arrival {
+          exact_slack(height, after, after[at][tier].batch, tier) > 0
+        }
+      }
+    }
+  } by {
+    prove (at == to and tier == before[to].size)
+      or (tier < before[at].size and after[at][tier] == before[at][tier])
+  }
 }
 
 // Lifts the top container of a stack onto its truck.

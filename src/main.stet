@@ -38,7 +38,12 @@ fn answer(text: Str, trucks: [Text], arrival_batch: Batch?, idle_time: Allowance
     odds.Odds.add,
     odds.Odds.total_lifts,
     search.Contest.is_worth_trying,
+    search.Search.odds_within,
+    idle.Planner.lifts_allowed,
+    idle.Planner.could_win,
     bound.least_lifts,
+    bound.least_with_second_moves,
+    bound.least_after_moves,
     bound.chance_of_move,
     report.odds_table,
     report.percent,

@@ -43,6 +43,7 @@ pub type Shape { pub readonly height: Int, pub readonly stacks: List<List<Batch>
 
 pub fn Shape.of(bay: Bay) -> Shape {
   claim result.height == bay.height and ideal.are_equivalent(result.stacks, bay.layout())
+  claim result.stacks.size == bay.stacks.size
 
   var stacks = bay.stacks.map(batches)
   prove stacks == bay.layout()

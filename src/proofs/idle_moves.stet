@@ -64,6 +64,25 @@ pub spec fn are_interchangeable(a: [[Batch]], b: [[Batch]]) -> Bool {
   are_equivalent(a, b) and (a.size == b.size or min(a.size, b.size) > box_count(a))
 }
 
+pub proof fn dropping_empty_stacks(a: [[Batch]], b: [[Batch]]) {
+  require a.filter(stack => stack.size > 0) == b.filter(stack => stack.size > 0)
+  require a.size == b.size or min(a.size, b.size) > box_count(b)
+  claim are_interchangeable(a, b) and box_count(a) == box_count(b)
+
+  used = a.filter(stack => stack.size > 0)
+  prove box_count(a) == box_count(used)
+  prove box_count(b) == box_count(used)
+  prove every stack in a + b { stack.size == 0 or a.count_of(stack) == b.count_of(stack) } by {
+    only_used_count(a, stack)
+    only_used_count(b, stack)
+  }
+}
+
+proof fn only_used_count(layout: [[Batch]], used: [Batch]) {
+  claim used.size == 0
+    or layout.count_of(used) == layout.filter(stack => stack.size > 0).count_of(used)
+}
+
 pub proof fn interchange_is_mutual(a: [[Batch]], b: [[Batch]]) {
   require are_interchangeable(a, b)
   claim are_interchangeable(b, a)
