@@ -6,7 +6,7 @@ import ./ideal
 import ./odds { Odds }
 import ./search { Search, Shape, ideal_odds }
 
-part proofs/idle
+part proofs/idle, proofs/idle_promise
 
 // The number of moves that the crane has time for.
 pub type Allowance = Int where 1 <= it <= 5
@@ -32,6 +32,9 @@ pub fn advise(edit search: Search, bay: Bay, allowance: Allowance, coming: Batch
   claim every plan in result.plans { leads_to(bay, plan.moves, plan.bay) }
   claim every plan in result.plans { has_same_containers(plan.bay, bay) }
 
+  // No plan changes whether the bay can take an arrival.
+  claim every plan in result.plans { takes_same_arrivals(plan.bay, bay) }
+
   // A plan's odds are those of its bay, and no plan of up to as many moves leaves fewer lifts.
   claim every allowed, plan in result.plans {
     plan.moves.size <= allowed
@@ -54,6 +57,7 @@ pub fn advise(edit search: Search, bay: Bay, allowance: Allowance, coming: Batch
     invariant length == 0 or planner.is_unbeaten(narrow, length - 1)
     invariant every plan in plans { leads_to(bay, plan.moves, plan.bay) }
     invariant every plan in plans { has_same_containers(plan.bay, bay) }
+    invariant every plan in plans { takes_same_arrivals(plan.bay, bay) }
     invariant every allowed, plan in plans {
       plan.moves.size <= allowed
         and has_its_odds(plan, awaited)
@@ -76,6 +80,10 @@ pub spec fn can_take_in(bay: Bay, arrival: Batch) -> Bool {
   ideal.box_count(bay.layout()) < 11
     and bay.can_spare_slot(arrival)
     and any at in 0..bay.stacks.size { bay.has_room_on(at) }
+}
+
+pub spec fn takes_same_arrivals(a: Bay, b: Bay) -> Bool {
+  every batch: Batch { can_take_in(a, batch) == can_take_in(b, batch) }
 }
 
 pub spec fn leads_to(before: Bay, moves: [Move], after: Bay) -> Bool {
@@ -116,7 +124,7 @@ pub spec fn has_its_odds(plan: Plan, awaited: Batch?) -> Bool {
 fn narrowed(bay: Bay) -> (Bay, List<Size>) {
   claim never panics except [prelude.Slice.sum, bay.slack]
   claim stands_for(result.0, bay, result.1)
-  claim every batch: Batch { can_take_in(result.0, batch) == can_take_in(bay, batch) }
+  claim takes_same_arrivals(result.0, bay)
 
   size = bay.size()
   var stacks = List<Stack>(), kept = List<Size>(), empty_stacks = 0
@@ -184,19 +192,21 @@ fn Planner.widened_best(self, take bay: Bay, kept: [Size]) -> Plan {
   proved require stands_for(@start, bay, kept)
   claim leads_to(old bay, result.moves, result.bay) and has_same_containers(result.bay, old bay)
   claim result.moves.size == @best.moves.size and result.odds == @best.odds
-  claim has_its_odds(result, @awaited)
+  claim has_its_odds(result, @awaited) and takes_same_arrivals(result.bay, old bay)
 
   var moves = List<Move>()
   for at, move in @best.moves {
     invariant moves.size == at
       and leads_to(old bay, moves, bay)
       and has_same_containers(bay, old bay)
+    invariant takes_same_arrivals(bay, old bay)
     invariant replay(@start, @best.moves[..at]) is some(stacks) and match_up(stacks, bay, kept)
 
     proof start_can_be_made(@start, @best.moves, at + 1)
     (from, to) = (kept[move.from], kept[move.to])
     spec before = bay
     moves.push(Move { container: bay.shift(from, to), from, to })
+    prove before.has_room_on(to) and bay.has_room_on(from)
     proof still_match_up(@start, @best.moves[..at + 1], before, bay, kept)
   }
 
