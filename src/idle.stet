@@ -54,19 +54,9 @@ pub fn advise(edit search: Search, bay: Bay, allowance: Allowance, coming: Batch
   for length in 0..allowance + 1 {
     invariant planner.start == narrow and planner.awaited == awaited and plans.size == length
     invariant planner.best.moves.size <= length
-    invariant length == 0 or planner.is_unbeaten(narrow, length - 1)
-    invariant every plan in plans { leads_to(bay, plan.moves, plan.bay) }
-    invariant every plan in plans { has_same_containers(plan.bay, bay) }
-    invariant every plan in plans { takes_same_arrivals(plan.bay, bay) }
-    invariant every allowed, plan in plans {
-      plan.moves.size <= allowed
-        and has_its_odds(plan, awaited)
-        and ideal.no_plan_beats(bay.height, bay.layout(), awaited, allowed, plan.odds.exact_lifts())
-    }
 
     planner.try_moves(edit search, narrow, [], length)
     spec lifts = planner.best.odds.exact_lifts()
-    proof ideal.interchange_is_mutual(narrow.layout(), bay.layout())
     proof ideal.same_plans(bay.height, bay.layout(), narrow.layout(), awaited, length, lifts)
     plans.push(planner.widened_best(bay, kept))
   }
@@ -137,8 +127,6 @@ fn narrowed(bay: Bay) -> (Bay, List<Size>) {
 
     invariant stacks == bay.stacks[..at] or (empty_stacks > size and stacks.has([]))
     invariant empty_stacks == 0 or stacks.has([])
-    invariant ideal.layout_of(stacks).filter(each => each.size > 0)
-      == bay.layout()[..at].filter(each => each.size > 0)
 
     if stack.is_empty() {
       if empty_stacks > size { continue }
@@ -230,7 +218,6 @@ fn Planner.try_moves(edit self, edit search: Search, bay: Bay, moves: List<Move>
 
   shape = Shape.of(bay)
   if @tried.get(shape) is some(most) and most >= more {
-    proof ideal.interchange_is_mutual(shape.stacks, bay.layout())
     proof ideal.same_plans(bay.height, bay.layout(), shape.stacks, @awaited, most, lifts)
     return
   }
@@ -289,7 +276,6 @@ fn Planner.weigh(edit self, edit search: Search, bay: Bay, moves: List<Move>) {
 
   batch = @awaited else return @consider(edit search, bay, moves, bay)
   for at in 0..bay.stacks.size {
-    invariant @follows(old self, moves.size)
     invariant every done in 0..at {
       if bay.has_room_on(done) {
         @best.odds.exact_lifts()

@@ -182,7 +182,6 @@ proof fn second_moves_are_safe(
 
       second_moves_are_safe(height, next, from, tier, rest)
       later = digging_bound(next, from, tier) + rest.sum()
-      prove least <= later + parts_per_lift
       prove least * orders <= later * orders + parts_per_lift * orders
     }
   }
@@ -235,8 +234,6 @@ pub proof fn moving_bound_is_safe(
 pub proof fn lower_bound_is_safe(height: Int, layout: [[Batch]], least: Int) {
   require least <= moving_bound(layout, 0)
   claim ideal.fewest_lifts(height, layout) * parts_per_lift >= least * ideal.pickup_orders(layout)
-
-  prove least <= layout_bound(layout)
 
   layout_bound_is_safe(height, layout)
 }

@@ -71,10 +71,10 @@ pub proof fn dropping_empty_stacks(a: [[Batch]], b: [[Batch]]) {
 
   used = a.filter(stack => stack.size > 0)
   prove box_count(a) == box_count(used)
-  prove box_count(b) == box_count(used)
+  prove box_count(b) == box_count(used)  // Both have just the boxes in those stacks.
   prove every stack in a + b { stack.size == 0 or a.count_of(stack) == b.count_of(stack) } by {
     only_used_count(a, stack)
-    only_used_count(b, stack)
+    only_used_count(b, stack)  // And the same for the other side.
   }
 }
 
@@ -95,13 +95,13 @@ proof fn has_same_stack(a: [[Batch]], b: [[Batch]], at: Int) {
   claim b.has(a[at])
 
   if a[at].size > 0 {
+    // Equivalent layouts have the same stacks in use.
     prove b.count_of(a[at]) > 0
   } else if a.size == b.size {
     same_sums(a, b, stack => min(stack.size, 1))
     prove a.sum(stack => min(stack.size, 1)) < a.size
   } else {
     equivalence_is_mutual(a, b)
-    prove b.sum(stack => min(stack.size, 1)) <= box_count(b)
   }
 }
 
@@ -156,7 +156,6 @@ pub proof fn same_arrival(
   claim fewest_lifts(height, with_a) == fewest_lifts(height, with_b)
   claim pickup_orders(with_a) == pickup_orders(with_b)
 
-  prove box_count(with_a) == box_count(a) + 1
   equivalent_lifts(height, with_a, with_b)
   equivalent_orders(with_a, with_b)
 }
@@ -194,7 +193,6 @@ pub proof fn same_plans(
     } by {
       from_b = match_of(a, b, from)
       to_b = second_match(a, b, from, to)
-      prove can_shift(height, b, from_b, to_b)
       same_shift(a, b, from, from_b, to, to_b)
       same_plans(height, shifted(a, from, to), shifted(b, from_b, to_b), arrival, moves - 1, lifts)
     }

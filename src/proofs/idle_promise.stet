@@ -80,7 +80,6 @@ proof fn after_moves(bay: Bay, moves: [Move], awaited: Batch?, allowed: Int, lif
     earlier = moves[..moves.size - 1]
     after_moves(bay, earlier, awaited, allowed, lifts)
     before = ideal.layout_of(replay(bay, earlier) else [])
-    prove ideal.can_shift(bay.height, before, move.from, move.to)
     prove left == ideal.shifted(before, move.from, move.to)
     ideal.moves_keep_orders(before, awaited, move.from, move.to)
   }
