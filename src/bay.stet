@@ -321,6 +321,7 @@ pub fn Bay.hand_over(edit self, from: Size) -> Container {
   }
 
   claim @layout() == ideal.lifted((old self).layout(), from)
+  claim @can_spare_slot(result.batch)
 
   @stacks[from].pop() else panic("the stack has a box")
 }

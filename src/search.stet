@@ -173,13 +173,13 @@ fn without_spare_stacks(bay: Bay) -> Bay? {
 }
 
 // The odds of emptying the bay, now that a truck has come for the container at `spot`.
-fn Search.dig(edit self, bay: Bay, spot: Spot) -> Odds {
+fn Search.dig(edit self, take bay: Bay, spot: Spot) -> Odds {
   proved require bay.is_due(spot)
-  claim result.exact_orders() == orders_at(bay, spot)
-  claim result.exact_lifts() == fewest_at(bay, spot)
+  claim result.exact_orders() == orders_at(old bay, spot)
+  claim result.exact_lifts() == fewest_at(old bay, spot)
 
   var contest = Contest { spot, lifts: bay.boxes_above(spot), least: bound.least_lifts(bay, spot) }
-  @try_places(bay, edit contest, 0)
+  @try_places(edit bay, edit contest, 0)
   contest.best else panic("there's always a place to set a box aside")
 }
 
@@ -214,14 +214,15 @@ fn Contest.is_worth_trying(self, penalty: Int) -> Bool {
 }
 
 // Tries the ways to set aside the boxes that are left. `penalty` adds up the chances that those
-// already set aside have to be moved again.
-fn Search.try_places(edit self, take bay: Bay, edit contest: Contest, penalty: Int) {
+// already set aside have to be moved again. Each lift is undone afterward, which is much quicker
+// than copying the bay for it.
+fn Search.try_places(edit self, edit bay: Bay, edit contest: Contest, penalty: Int) {
   proved require bay.is_due(contest.spot)
 
   // No sum of penalties overflows, since a list has at most 2^48 items.
   proved require 0 <= penalty <= ((1 << 48) - bay.boxes_above(contest.spot)) * parts_per_lift
   proved require contest.has_reached(bay, penalty)
-  claim contest.is_same_as(old contest)
+  claim contest.is_same_as(old contest) and bay == old bay
 
   // The best of these ways becomes the contest's best, unless that was already as good.
   spec orders = orders_at(old bay, (old contest).spot)
@@ -232,15 +233,16 @@ fn Search.try_places(edit self, take bay: Bay, edit contest: Contest, penalty: I
   spot = contest.spot
   if bay.boxes_above(spot) == 0 {
     prove bay.layout()[spot.stack].without(spot.tier) == bay.layout()[spot.stack][..spot.tier]
-    _ = bay.hand_over(spot.stack)
+    called = bay.hand_over(spot.stack)
     odds = @odds(bay).plus_lifts(contest.lifts)
+    bay.receive(called, spot.stack)
     if contest.best is not some(best) or odds.is_better_than(best) { contest.best = odds }
     return
   }
 
   places = promising_places(bay, spot)
   for at, place in places {
-    invariant contest.is_same_as(old contest)
+    invariant contest.is_same_as(old contest) and bay == old bay
     invariant if contest.best is some(best) {
       best.exact_orders() == orders
     } else {
@@ -260,9 +262,9 @@ fn Search.try_places(edit self, take bay: Bay, edit contest: Contest, penalty: I
 
     proof penalty_is_sure(bay, contest, penalty, place)
     if not contest.is_worth_trying(penalty + place.chance_of_move) { continue }
-    var next = bay
-    _ = next.shift(spot.stack, place.stack)
-    @try_places(next, edit contest, penalty + place.chance_of_move)
+    _ = bay.shift(spot.stack, place.stack)
+    @try_places(edit bay, edit contest, penalty + place.chance_of_move)
+    _ = bay.shift(place.stack, spot.stack)
   }
 }
 
