@@ -5,6 +5,7 @@ import server/scenarios { CommandResult, run_command }
 import ./bay { Container }
 import ./plain_search { PlainSearch, best_of }
 import ./model
+import ./plain_idle
 import ./samples
 
 const small_bay = "height 3\nstack A:1 B:2 C:1\nstack D:1 E:3\nstack F:2\n"
@@ -643,7 +644,8 @@ test "the bay isn't drawn again if no idle move helps" with scenarios {
   })
 }
 
-test "idle moves may empty a stack" with scenarios {
+test "of two idle plans with as many moves and expected lifts, the milder worst case wins"
+    with scenarios {
   input = "height 4\nstack A:1 B:3\nstack C:2 D:1\nstack E:1 F:3\n"
   expected = """
     Bay of 6 containers, height limit 4
@@ -894,5 +896,35 @@ test "the truck comes first, then the idle moves, and then the arrival" with sce
   options = each("--idle 5 --truck E --arrival 2", "-a 2 -t E -i 5")
   with_tool(() => {
     expect run_command(options, input: bay_of_eleven) == CommandResult { stdout: expected }
+  })
+}
+
+fn Yard.restack(edit self, allowance: Int, batch: Int) {
+  plans = plain_idle.best_plans(@plain.height, @layout(), allowance, batch)
+  @lines.push("Idle crane: {plans[allowance].moves.size.with_noun("move", "moves")}")
+  for (from, to) in plans[allowance].moves {
+    top = @stacks[from].pop() else panic("the model only lifts a box that's there")
+    @lines.push("move {top.name} from stack {from + 1} to stack {to + 1}")
+    @stacks[to].push(top)
+  }
+
+  @lines.push("moves allowed expected extra lifts with the arrival")
+  for allowed, plan in plans { @lines.push("{allowed} {mean(plan.counts)}") }
+}
+
+test "the printed idle moves, and all that follows, are the model's" (seed: u64) with scenarios {
+  (height, layout) = samples.close_contest(seed, 11)
+  stacks = samples.bay_of(height, layout).stacks
+  input = samples.text_of(height, stacks)
+  var yard = Yard { stacks, plain: PlainSearch { height } }
+  trucks = yard.serve_some(seed)
+  batch = 1 + Int(seed % 5)
+  allowance = 1 + Int(seed % 3)
+  yard.restack(allowance, batch)
+  yard.add_odds(yard.plain.counts(yard.layout()))
+  yard.compare_stacks(batch)
+  with_tool(() => {
+    output = run_command("--idle {allowance} --arrival {batch}{trucks}", input: input).stdout
+    expect exact_lines(output) == yard.lines
   })
 }
