@@ -2,8 +2,8 @@
 
 `dig` works out the exact odds of each number of extra crane lifts in a bay of up to eleven
 containers, when you know each one's batch but not the order of the trucks within a batch. It also
-says where to put each box that has to be moved aside, and where to put the next arrival. A bay of
-eleven takes no arrival until a container has left.
+says where to put each box that has to be moved aside, how to restack the bay while the crane is
+idle, and where to put the next arrival. A bay of eleven takes no arrival until a container has left.
 
 ## Running it
 Build it with `stet build -o tmp/dig`. Describe the bay in a file, or on standard input. This is
@@ -44,10 +44,29 @@ example.bay, and a bare `stack` would be an empty one:
   and prints the odds with it on the best one.
 - `tmp/dig example.bay --truck A --truck D` prints the crane's moves for the trucks that have come,
   in that order. The odds and the arrival's advice are then for the bay that's left.
+- `tmp/dig example.bay --idle 3` finds the best plan of up to 3 moves for a crane that's idle. It
+  takes 1 to 5. The moves come after any trucks, and the odds and the arrival's advice are for the
+  bay that they leave. With `--arrival`, they prepare for that arrival. It adds this section:
+
+      Idle crane: 3 moves
+        move C from stack 1 to stack 2
+        move B from stack 1 to stack 3
+        move C from stack 2 to stack 3
+
+      moves allowed  expected extra lifts
+                  0  41/12 (3.417)
+                  1  35/12 (2.917)
+                  2  29/12 (2.417)
+                  3  2
+
+  Each row is for the best plan of up to that many moves, which needn't be the start of the one
+  that's listed.
 
 It exits with 1 if it refuses the bay or a truck, with 2 for a wrong option or a file that can't be
 read, and with 101 if its output can't be written. Most bays take milliseconds, and the slowest that
-we've found, which is the last in test/largest.sh, takes about 9 seconds and 330 MB.
+we've found, which is the last in test/largest.sh, takes about 8 seconds and 330 MB. So does the
+slowest with `--idle`, which is `slowest` in test/idle.sh. With up to six stacks and a height limit
+of up to five, the slowest that we've found takes under 3 seconds, with `--idle 5` and an arrival.
 
 ## What's proved
 - Only a top container is ever lifted, and no stack exceeds the height limit. That holds for the
@@ -66,10 +85,20 @@ we've found, which is the last in test/largest.sh, takes about 9 seconds and 330
 - A bay of eleven turns every arrival away for that reason, and no smaller bay does.
 - With an arrival where it was advised to go, a bay has at most eleven containers, is neither too
   tall nor too full, and has just the expected lifts and the number of orders that the advice gave.
+- No plan of up to N idle moves leaves fewer expected extra lifts than the one that's advised, with
+  any arrival that's taken in on its best stack. Each row of the table is likewise the fewest for
+  its number of moves, and some plan of up to that many reaches it.
+- The crane can make the advised idle moves in order, lifting only top containers and keeping to the
+  height limit. They leave just the bay that's handed on for the later odds and advice, with every
+  container still in it. That bay, with any such arrival where it's then advised to go, has the
+  expected lifts of the table's last row.
+- The idle moves prepare for an arrival just when the bay can take it, and they never change
+  whether it can.
 
-A plan here moves a box only when it's above the container whose truck is waiting. A crane that
-tidies other stacks ahead of time can sometimes take fewer lifts. "The fewest" is defined in
-src/ideal.stet, which tries every truck and every place in turn. The lemmas are in src/proofs/.
+Apart from the idle moves, a plan here moves a box only when it's above the container whose truck is
+waiting. A crane that tidies again later can sometimes take fewer lifts. "The fewest" is defined in
+src/ideal.stet, which tries every truck, every place and every idle move in turn. The lemmas are in
+src/proofs/.
 
 The proofs begin with the bay that has been read, and end with the results before they're worded.
 
@@ -79,6 +108,11 @@ The proofs begin with the bay that has been read, and end with the results befor
   lists every pickup order, on thousands of small bays and on random ones of up to eight containers,
   and with a search that has no bound, on random bays of ten and eleven. In bays of up to eleven,
   following the advice through every order gives the same odds.
+- Which idle plan is advised when several leave the same expected lifts. It's compared with a model
+  that lists every plan: of up to three moves on thousands of small bays, of up to five on random
+  ones of up to eight containers, and of up to two on random bays of ten and eleven.
+- The trucks, the idle moves and the arrival are taken in that order, each from the bay that the one
+  before left, and the bay is drawn again when it should be.
 - No later truck sways the choice between two such places. The code that serves a truck is told of
   no other, and the model has to make one choice for all the orders that look the same so far.
 - A bay or an arrival is refused as too full only if some order really would leave the crane stuck.
