@@ -33,8 +33,8 @@ None.
   be none, and then to the milder worst case, as between places. After that, at the first move where
   two plans differ, the better lifts from the lower-numbered stack, or else sets down on the
   lower-numbered one.
-- The trucks are served first, then the idle moves are made, and then the arrival is stacked. The bay
-  is drawn again, once, if there was a truck or an idle move.
+- The trucks are served first, then the idle moves are made, and then the arrival is stacked. The
+  bay is drawn again, once, if there was a truck or an idle move.
 - With `--arrival`, an idle plan is judged by the odds with the arrival on the stack that's then
   advised. If the arrival is told to use another bay, plans are judged without it.
 - A bay that some pickup order could jam is refused as too full, even with `--idle`, and even if a

@@ -3,7 +3,8 @@
 `dig` works out the exact odds of each number of extra crane lifts in a bay of up to eleven
 containers, when you know each one's batch but not the order of the trucks within a batch. It also
 says where to put each box that has to be moved aside, how to restack the bay while the crane is
-idle, and where to put the next arrival. A bay of eleven takes no arrival until a container has left.
+idle, and where to put the next arrival. A bay of eleven takes no arrival until a container has
+left.
 
 ## Running it
 Build it with `stet build -o tmp/dig`. Describe the bay in a file, or on standard input. This is
