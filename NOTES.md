@@ -1,7 +1,11 @@
 # Notes
 
 ## Open questions about the spec
-None.
+- The ticket for `--save` doesn't say what to do with an arrival whose name is already in the bay.
+  It's refused with exit code 1, since the saved file wouldn't be accepted (rule 6). That's so even
+  without `--save`, or if the bay has no room: the advice would be for a container that's here.
+- A failing disk can report an error after the new FILE has taken the old one's place. Exit code 2
+  would then break rule 11, so the advice is printed, with a warning to check FILE and exit code 3.
 
 ## Rules that must always hold
 1. Only a top container is ever lifted, and no stack exceeds the height limit.
@@ -18,6 +22,9 @@ None.
 9. The crane can make the listed idle moves in order, lifting only top containers and keeping to the
    height limit. They leave just the bay that the later odds and advice are for, with every
    container still in it.
+10. The stacks that `--save` writes are just those that the crane leaves by following the printed
+    advice.
+11. A run that ends with exit code 1 or 2 leaves the file that `--save` names as it was.
 
 ## Other rules
 - A bay may hold eleven containers: the brief's ten and one arrival. A twelfth is refused with its
@@ -55,7 +62,15 @@ None.
   CR LF or a lone CR.
 - The arrival is stacked before the next truck comes, and then leaves with its batch, even if that's
   earlier than any in the bay. Stacking it isn't an extra lift.
-- Telling an arrival to use another bay is advice, so the exit code is 0.
+- Telling an arrival to use another bay is advice, so the exit code is 0. With `--save`, the bay is
+  saved without it.
+- An arrival's name keeps the same rules as a name in the file, or it's a wrong option. It may be
+  the name of a container that one of this run's trucks has taken.
+- A saved file has the height limit and then each stack in order, with one space between words, LF
+  after each line and no comments. A letter such as Й is saved as one character.
+- The bay is saved before the advice is printed, so a run whose output is lost has still saved it.
+- If FILE is also named as the bay's file, and it changes while the advice is being worked out, the
+  run saves and prints nothing, and exits with 2. Saving would undo the other change.
 - A refused truck ends the run with nothing printed for the trucks before it.
 - Fractions are exact. The decimals beside them are rounded half up, but a chance is never rounded
   to 0% or 100%. A number of lifts that can't happen has no row.
