@@ -1,4 +1,4 @@
-// Reads the planner's description of a bay:
+// Reads and writes the planner's description of a bay:
 //
 //   height 3        # the height limit
 //   stack A:1 B:2   # NAME:BATCH, from the ground up
@@ -78,3 +78,14 @@ fn parse_container(word: Str) -> Container? {
 
 // A letter such as Й can be encoded as one character or as two, and is the same letter either way.
 pub fn parse_name(typed: Str) -> Text { unicode.nfc(typed) }
+
+pub fn text_of(bay: Bay) -> Text {
+  var text = "height {bay.height}\n"
+  for stack in bay.stacks {
+    text.add("stack")
+    for container in stack { text.add(" {container.name}:{container.batch}") }
+    text.add("\n")
+  }
+
+  text
+}

@@ -93,3 +93,19 @@ test "any letter or digit that can be seen may be in a name" {
     expect unicode.nfd(parse("height 1\nstack {char}:1").stacks[0][0].name) == unicode.nfd("{char}")
   }
 }
+
+test "a bay is written in one form, however it was typed" {
+  bay = parse("# Track 4\r\n stack\r\nstack  A:+02\tИ\u{306}:1 # two\r\nstack \r\nheight 03")
+  expect text_of(bay) == "height 3\nstack\nstack A:2 Й:1\nstack\n"
+}
+
+test "the largest numbers are written in full" {
+  text = "height {Int.max_value()}\nstack A:{Int.max_value()}\n"
+  expect text_of(parse(text)) == text
+}
+
+test "a bay that's written reads back the same" (seed: u64) {
+  (height, layout) = samples.close_contest(seed, Int(seed % 12))
+  bay = samples.bay_of(height, layout)
+  expect parse(text_of(bay)) == bay
+}
