@@ -1,10 +1,39 @@
 // Chooses a stack for the next arrival, which is taken in before the next truck comes.
 import ./bay { Batch, Bay, Container, are_alike, batches, max_containers }
+import ./bay_file
 import ./ideal
 import ./odds { Odds }
 import ./search { Search, ideal_odds }
 
 part proofs/arrival
+
+// What the planner says of the arrival, as BATCH or NAME:BATCH.
+pub data Arrival { name: Text? = none, batch: Batch }
+
+pub Arrival is FromText {
+  misfit = "must be BATCH or NAME:BATCH, as in a bay's file, with a batch of at least 1"
+
+  fn read(text: Str) -> Arrival? {
+    if text.to_int() is some(number) { return Arrival { batch: try Batch.of(number) } }
+    container = try bay_file.parse_lone_container(text)
+    Arrival { name: container.name, batch: container.batch }
+  }
+}
+
+pub Arrival is Shown {
+  fn text(self) -> Text {
+    if @name is some(name) { "{name}:{@batch}" } else { "{@batch}" }
+  }
+}
+
+pub data NameTaken { name: Text }
+
+pub fn check_name(bay: Bay, coming: Arrival) {
+  name = coming.name else return
+  if bay.stacks.any(stack => stack.any(container => container.name == name)) {
+    fail NameTaken { name }
+  }
+}
 
 // The odds of emptying the bay, with the arrival on this stack.
 pub data Choice { stack: Size, odds: Odds }

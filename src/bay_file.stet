@@ -76,6 +76,15 @@ fn parse_container(word: Str) -> Container? {
   Container { name: parse_name(name), batch: try Batch.of(try (try batch).to_int()) }
 }
 
+// Reads a NAME:BATCH that was typed by itself. It's none unless a bay's file could hold it.
+pub fn parse_lone_container(typed: Str) -> Container? {
+  for char in typed.chars {
+    if char == '#' or char.is_space() or unicode.is_default_ignorable(char) { return none }
+  }
+
+  parse_container(typed)
+}
+
 // A letter such as Й can be encoded as one character or as two, and is the same letter either way.
 pub fn parse_name(typed: Str) -> Text { unicode.nfc(typed) }
 

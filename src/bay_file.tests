@@ -109,3 +109,20 @@ test "a bay that's written reads back the same" (seed: u64) {
   bay = samples.bay_of(height, layout)
   expect parse(text_of(bay)) == bay
 }
+
+test "a container that's typed by itself is accepted just when a file would give it back" {
+  (before, after) = each(("", "A"), ("A", ""))
+  for char in samples.chars_where(_ => true) {
+    typed = "{before}{char}{after}:2"
+    in_file = parse("height 1\nstack {typed}") catch _ {
+      expect parse_lone_container(typed) is none
+      continue
+    }
+
+    if parse_lone_container(typed) is some(container) {
+      expect in_file.stacks == [[container]] and parse(text_of(in_file)) == in_file
+    } else {
+      expect char == '#' or char.is_space()  // The file has these outside the name.
+    }
+  }
+}

@@ -1,11 +1,11 @@
-// dig [FILE] [--truck NAME]... [--idle N] [--arrival BATCH]
+// dig [FILE] [--truck NAME]... [--idle N] [--arrival [NAME:]BATCH]
 //
-// Exits with 1 if the bay or a truck is refused, and with 2 for a wrong option or a file that can't
-// be read.
+// Exits with 1 if the bay, a truck or the arrival's name is refused, and with 2 for a wrong option
+// or a file that can't be read.
 import cli
 import io
 import system
-import ./arrival
+import ./arrival { Arrival, NameTaken }
 import ./bay { Batch, Bay, Flaw }
 import ./bay_file { ParseError }
 import ./idle { Allowance }
@@ -18,17 +18,17 @@ data Options {
   file: cli.File?,  // the bay: `height 3`, then `stack A:1 B:2` for each stack, from the ground up
   trucks: List<Text>,  // first dig out the container that this truck has come for
   idle: Allowance?,  // then restack the bay, with up to this many moves
-  arrival: Batch?,  // compare the stacks for an arrival in this batch
+  arrival: Arrival?,  // compare the stacks for an arrival in this batch, as in `2` or `G:2`
 }
 
 Options is cli.Cli {
   file as "FILE",
   trucks as "-t --truck NAME",
   idle as "-i --idle N",
-  arrival as "-a --arrival BATCH"
+  arrival as "-a --arrival [NAME:]BATCH"
 }
 
-fn answer(text: Str, trucks: [Text], arrival_batch: Batch?, idle_time: Allowance? = none) -> Text {
+fn answer(text: Str, trucks: [Text], coming: Arrival?, idle_time: Allowance? = none) -> Text {
   // Nothing gives up on a bay, as it would if a box had no place to go. The exceptions are the
   // stack's depth and arithmetic, which are only tested to be enough for eleven containers.
   claim never panics except [
@@ -57,9 +57,11 @@ fn answer(text: Str, trucks: [Text], arrival_batch: Batch?, idle_time: Allowance
     sections.push(report.crane_steps(pickup.serve(edit search, edit bay, name)))
   }
 
+  if coming is some(known) { arrival.check_name(bay, known) }
+
   var has_changed = not trucks.is_empty()
   if idle_time is some(allowance) {
-    restacking = idle.advise(edit search, bay, allowance, arrival_batch)
+    restacking = idle.advise(edit search, bay, allowance, coming?.batch)
     sections.push(report.idle_advice(restacking))
     bay = restacking.advised().bay
     if not restacking.advised().moves.is_empty() { has_changed = true }
@@ -67,7 +69,7 @@ fn answer(text: Str, trucks: [Text], arrival_batch: Batch?, idle_time: Allowance
 
   if has_changed { sections.push(report.drawing(bay)) }
   sections.push(report.odds_table(search.odds(bay)))
-  sections.push(arrival_section(edit search, bay, arrival_batch))
+  sections.push(arrival_section(edit search, bay, coming?.batch))
   sections.join("\n")
 }
 
@@ -94,6 +96,7 @@ fn main() -> u8 {
       ParseError(error) => refuse(report.parse_error(error))
       Flaw(reason) => refuse(report.flaw(reason))
       WrongTruck(reason) => refuse(report.wrong_truck(reason))
+      NameTaken(taken) => refuse(report.name_taken(taken))
     }
   }
 

@@ -482,13 +482,17 @@ fn advice_in(output: Str) -> (Int, Str)? {
   (try number.to_int() - 1, try odds)
 }
 
+fn output_for(height: Int, stacks: [List<Container>], batch: Batch) -> Text {
+  answer(samples.text_of(height, stacks), [], Arrival { batch })
+}
+
 // Puts an arrival where it's advised to go, and expects a new run to print the promised odds.
 // Returns false if the arrival is turned away.
 fn follow_advice(height: Int, edit stacks: List<List<Container>>, batch: Int) -> Bool {
-  before = answer(samples.text_of(height, stacks), [], batch)
+  before = output_for(height, stacks, batch)
   (at, promised) = advice_in(before) else return false
   stacks[at].push(Container { name: "new{stacks.flatten().size}", batch })
-  expect answer(samples.text_of(height, stacks), [], batch).contains("\n{promised}\nNext arrival")
+  expect output_for(height, stacks, batch).contains("\n{promised}\nNext arrival")
   true
 }
 
@@ -506,7 +510,7 @@ test "a bay of ten takes one arrival, as the plain search would, and no second" 
   batch = 1 + Int(seed % 6)
   yard.add_odds(yard.plain.counts(layout))
   yard.compare_stacks(batch)
-  expect exact_lines(answer(samples.text_of(height, stacks), [], batch)) == yard.lines
+  expect exact_lines(output_for(height, stacks, batch)) == yard.lines
   expect follow_advice(height, edit stacks, batch)
   for second in 1..=7 { expect not follow_advice(height, edit stacks, second) }
 }
@@ -926,5 +930,38 @@ test "the printed idle moves, and all that follows, are the model's" (seed: u64)
   with_tool(() => {
     output = run_command("--idle {allowance} --arrival {batch}{trucks}", input: input).stdout
     expect exact_lines(output) == yard.lines
+  })
+}
+
+test "an arrival's name doesn't change what's printed" with scenarios {
+  (options, input) = each(("", small_bay), ("-t C -i 2", small_bay), ("", bay_of_eleven))
+  with_tool(() => {
+    unnamed = run_command("{options} --arrival 2", input: input)
+    expect unnamed.exit_code == 0
+    expect run_command("{options} -a {each("Z:2", "a:2", "7:2", "Ж-7:+02", "+2")}", input: input)
+      == unnamed
+  })
+}
+
+test "an arrival that a bay's file couldn't hold is a wrong option" with scenarios {
+  typed = each("", "G", "G:", ":2", "G:0", "G:x", "G:1:2", "G H:2", " G:2", "G#:2", "G\u{200b}:2")
+  with_tool(() => {
+    refused = run_command("bay --arrival '{typed}'")
+    expect refused.exit_code == 2 and refused.stdout == ""
+    expect refused.stderr.contains("--arrival must be BATCH or NAME:BATCH")
+  })
+}
+
+fn name_taken(name: Str) -> CommandResult {
+  refusal("{name} is already in the bay, and the arrival can't have the same name")
+}
+
+test "an arrival can't have the name of a container that's still in the bay" with scenarios {
+  with_tool(() => {
+    expect run_command("bay -a C:3") == name_taken("C")
+    expect run_command("bay -t C -a E:3") == name_taken("E")
+    expect run_command("bay -t C -a C:3") == run_command("bay -t C -a 3")
+    expect run_command("-a K:2", input: bay_of_eleven) == name_taken("K")
+    expect run_command("-a И\u{306}:1", input: "height 2\nstack Й:2") == name_taken("Й")
   })
 }

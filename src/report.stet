@@ -1,6 +1,6 @@
 // Words the results for the planner. Stacks and tiers count from 1 here.
 import unicode
-import ./arrival { Advice, Refusal, Span }
+import ./arrival { Advice, NameTaken, Refusal, Span }
 import ./bay { Batch, Bay, Container, Flaw, max_containers }
 import ./bay_file { ParseError }
 import ./idle { Restacking }
@@ -160,6 +160,10 @@ pub fn wrong_truck(reason: WrongTruck) -> Text {
     :too_early(container) =>
       "{container.name} is in batch {container.batch}, " + "and an earlier batch hasn't left yet"
   }
+}
+
+pub fn name_taken(taken: NameTaken) -> Text {
+  "{taken.name} is already in the bay, and the arrival can't have the same name"
 }
 
 fn no_way_out(container: Container) -> Text {
