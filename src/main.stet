@@ -1,12 +1,12 @@
-// dig [FILE] [--truck NAME]... [--idle N] [--arrival [NAME:]BATCH]
+// dig [FILE] [--truck NAME]... [--idle N] [--arrival [NAME:]BATCH] [--save FILE]
 //
 // Exits with 1 if the bay, a truck or the arrival's name is refused, and with 2 for a wrong option
-// or a file that can't be read.
+// or a file that can't be read or written.
 import cli
 import io
 import system
 import ./arrival { Arrival, NameTaken }
-import ./bay { Batch, Bay, Flaw }
+import ./bay { Bay, Container, Flaw }
 import ./bay_file { ParseError }
 import ./idle { Allowance }
 import ./pickup { WrongTruck }
@@ -19,16 +19,23 @@ data Options {
   trucks: List<Text>,  // first dig out the container that this truck has come for
   idle: Allowance?,  // then restack the bay, with up to this many moves
   arrival: Arrival?,  // compare the stacks for an arrival in this batch, as in `2` or `G:2`
+  save: cli.File?,  // write the bay that's left once the advice has been followed
 }
+  where save is none or arrival is none or arrival?.name is not none,
+    "--save needs a name for the arrival, so give it as NAME:BATCH"
 
 Options is cli.Cli {
   file as "FILE",
   trucks as "-t --truck NAME",
   idle as "-i --idle N",
-  arrival as "-a --arrival [NAME:]BATCH"
+  arrival as "-a --arrival [NAME:]BATCH",
+  save as "-s --save FILE"
 }
 
-fn answer(text: Str, trucks: [Text], coming: Arrival?, idle_time: Allowance? = none) -> Text {
+// The advice, and the bay that's left by following it. An arrival with no name isn't in that.
+data Answer { text: Text, left: Bay }
+
+fn answer(text: Str, trucks: [Text], coming: Arrival?, idle_time: Allowance? = none) -> Answer {
   // Nothing gives up on a bay, as it would if a box had no place to go. The exceptions are the
   // stack's depth and arithmetic, which are only tested to be enough for eleven containers.
   claim never panics except [
@@ -69,13 +76,19 @@ fn answer(text: Str, trucks: [Text], coming: Arrival?, idle_time: Allowance? = n
 
   if has_changed { sections.push(report.drawing(bay)) }
   sections.push(report.odds_table(search.odds(bay)))
-  sections.push(arrival_section(edit search, bay, coming?.batch))
-  sections.join("\n")
+  sections.push(arrival_section(edit search, edit bay, coming))
+  Answer { text: sections.join("\n"), left: bay }
 }
 
-fn arrival_section(edit search: Search, bay: Bay, known_batch: Batch?) -> Text {
-  if known_batch is some(batch) {
-    return report.arrival_advice(batch, arrival.advise(edit search, bay, batch))
+// Also stacks the arrival where it's advised to go, if it has a name.
+fn arrival_section(edit search: Search, edit bay: Bay, coming: Arrival?) -> Text {
+  if coming is some(Arrival { name, batch }) {
+    advice = arrival.advise(edit search, bay, batch)
+    if name is some(known) and advice is :put_on(best, _) {
+      bay.receive(Container { name: known, batch }, best.stack)
+    }
+
+    return report.arrival_advice(batch, advice)
   }
 
   guide = arrival.spans(bay).map(span => (span, arrival.advise(edit search, bay, span.first)))
@@ -100,6 +113,12 @@ fn main() -> u8 {
     }
   }
 
-  Console.print(output.trim_end())
+  if options.save is some(file) {
+    io.save(file.path(), bay_file.text_of(output.left)) catch error {
+      return io.report(2, "dig: {error}")
+    }
+  }
+
+  Console.print(output.text.trim_end())
   0
 }
