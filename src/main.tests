@@ -1156,3 +1156,65 @@ test "a run that fails leaves the file as it was, or missing" with scenarios {
     expect read_file("bay") == small_bay and read_file("new") is none
   })
 }
+
+// A crane that knows only what's printed. Its containers are spelled as in a file.
+type Crane { height: Int, stacks: List<List<Text>> }
+
+fn Crane.follow(edit self, output: Str, coming: Str) {
+  for line in output.lines() {
+    match line.words().list() {
+      ["move", name, "from", "stack", from, "to", "stack", to] => @set_down(@lift(name, from), to)
+      ["load", name, "from", "stack", from] => _ = @lift(name, from)
+      [.., "put", "it", "on", "stack", to] => @set_down(coming, to)
+      else => {}
+    }
+  }
+}
+
+fn Crane.lift(edit self, name: Str, from: Str) -> Text {
+  top = @stacks[stack_index(from)].pop() else panic("the stack is empty")
+  expect top.starts_with("{name}:")
+  top
+}
+
+fn Crane.set_down(edit self, container: Str, to: Str) {
+  edit stack = @stacks[stack_index(to)]
+  expect stack.size < @height
+  stack.push(container)
+}
+
+fn stack_index(printed: Str) -> Int { (printed.to_int() else panic("it's a number")) - 1 }
+
+fn Crane.file(self) -> Text {
+  "height {@height}\n" + @stacks.map(stack => "{(["stack"] + stack).join(" ")}\n").join("")
+}
+
+// The options for up to two trucks that may come next.
+fn Crane.some_trucks(self, edit rng: random.Rng) -> Text {
+  var waiting = @stacks.flatten()
+  rng.shuffle(edit waiting)
+  waiting.sort_by(container => container.cut(':').1?.to_int() else panic("it has a batch"))
+  waiting.first_items(rng.below(3)).map(container => " -t {container.cut(':').0}").join("")
+}
+
+test "run after run, the saved bay is what the printed advice leaves" (seed: u64) with scenarios {
+  var rng = random.new(seed)
+  (height, layout) = samples.random_layout(seed, 3 + rng.below(9))
+  bay = samples.bay_of(height, layout + List.filled(rng.below(2), List<Int>())) catch _ { return }
+  stacks = bay.stacks.map(stack => stack.map(container => "{container.name}:{container.batch}"))
+  var crane = Crane { height, stacks }
+  with_tool(() => {
+    write_file("bay", crane.file())
+    for run in 0..5 {
+      coming = "new{run}:{1 + rng.below(6)}"
+      var options = crane.some_trucks(edit rng)
+      if rng.below(2) == 0 { options.add(" -i {1 + rng.below(3)}") }
+      if rng.below(4) > 0 { options.add(" -a {coming}") }
+      unsaved = run_command("bay{options}")
+      expect read_file("bay") == crane.file()
+      expect run_command("bay{options} -s bay") == CommandResult { stdout: unsaved.stdout }
+      crane.follow(unsaved.stdout, coming)
+      expect read_file("bay") == crane.file()
+    }
+  })
+}
