@@ -11,6 +11,7 @@ import ./bay_file { ParseError }
 import ./idle { Allowance }
 import ./pickup { WrongTruck }
 import ./report
+import ./saving
 import ./search { Search }
 
 // Works out the extra crane lifts that a bay of containers will need.
@@ -97,8 +98,15 @@ fn arrival_section(edit search: Search, edit bay: Bay, coming: Arrival?) -> Text
 
 fn refuse(message: Str) -> u8 { io.report(1, "dig: {system.unquoted_line(message)}") }
 
+fn saves_in_place(options: Options) -> Bool {
+  options.file is some(from)
+    and options.save is some(to)
+    and io.is_same_file(from.path(), to.path())
+}
+
 fn main() -> u8 {
   options = cli.read<Options>("dig") catch error { return cli.report(error) }
+  is_in_place = saves_in_place(options) catch error { return io.report(2, "dig: {error}") }
   input = io.reader_or_stdin(options.file?.path()).read_all() catch error {
     return io.report(2, "dig: {error}")
   }
@@ -114,7 +122,8 @@ fn main() -> u8 {
   }
 
   if options.save is some(file) {
-    io.save(file.path(), bay_file.text_of(output.left)) catch error {
+    original: [u8]? = if is_in_place { input } else { none }
+    saving.save(file.path(), bay_file.text_of(output.left), original) catch error {
       return io.report(2, "dig: {error}")
     }
   }

@@ -1,7 +1,7 @@
 // These tests run the real main on a simulated machine.
 import random
 import unicode
-import server/scenarios { CommandResult, read_file, run_command, write_file }
+import server/scenarios { CommandResult, check_concurrent, read_file, run_command, write_file }
 import ./plain_search { PlainSearch, best_of }
 import ./model
 import ./plain_idle
@@ -1217,4 +1217,15 @@ test "run after run, the saved bay is what the printed advice leaves" (seed: u64
       expect read_file("bay") == crane.file()
     }
   })
+}
+
+test "of two runs that save over the bay at once, neither undoes the other" with scenarios {
+  (first, second) = each(("-t C", "-a G:2"), ("-a G:2", "-t C"), ("-a G:2", "-a H:1"))
+  with_tool(() => check_concurrent("bay {first} -s bay", "bay {second} -s ./bay", busy: [
+    "changed",
+  ]))
+}
+
+test "a run that reads the bay during a save gets the old one or the new one" with scenarios {
+  with_tool(() => check_concurrent("bay -t A -s bay", "bay"))
 }
