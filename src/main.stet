@@ -1,7 +1,7 @@
 // dig [FILE] [--truck NAME]... [--idle N] [--arrival [NAME:]BATCH] [--save FILE]
 //
-// Exits with 1 if the bay, a truck or the arrival's name is refused, and with 2 for a wrong option
-// or a file that can't be read or written.
+// Exits with 1 if the bay, a truck or the arrival's name is refused, with 2 for a wrong option or a
+// file that can't be read or written, and with 3 if the disk leaves a save in doubt.
 import cli
 import io
 import system
@@ -121,13 +121,18 @@ fn main() -> u8 {
     }
   }
 
+  var exit_code: u8 = 0
   if options.save is some(file) {
     original: [u8]? = if is_in_place { input } else { none }
-    saving.save(file.path(), bay_file.text_of(output.left), original) catch error {
+    outcome = saving.save(file.path(), bay_file.text_of(output.left), original) catch error {
       return io.report(2, "dig: {error}")
+    }
+
+    if outcome is :in_doubt {
+      exit_code = io.report(3, "dig: the disk reported an error while saving, so check {file}")
     }
   }
 
   Console.print(output.text.trim_end())
-  0
+  exit_code
 }

@@ -1,7 +1,10 @@
 // These tests run the real main on a simulated machine.
 import random
 import unicode
-import server/scenarios { CommandResult, check_concurrent, read_file, run_command, write_file }
+import server/scenarios {
+  CommandResult, check_all_or_nothing, check_concurrent, main_host, read_file, run_command,
+  write_file,
+}
 import ./plain_search { PlainSearch, best_of }
 import ./model
 import ./plain_idle
@@ -1228,4 +1231,38 @@ test "of two runs that save over the bay at once, neither undoes the other" with
 
 test "a run that reads the bay during a save gets the old one or the new one" with scenarios {
   with_tool(() => check_concurrent("bay -t A -s bay", "bay"))
+}
+
+test "after a kill, a power cut or a disk's fault, the bay is the old or the new" with scenarios {
+  with_tool(() => check_all_or_nothing("bay -t A -a G:2 -s {each("bay", "new")}"))
+}
+
+test "whatever fails, exit code 2 means that nothing was saved or printed" with scenarios {
+  path = each("bay", "other", "new")
+  with_tool(() => {
+    write_file("other", "height 1\nstack\n")
+    before = read_file(path)
+    advice = run_command("bay -t C").stdout
+    after = small_bay.replace(" C:1", "")
+    run = simulate(() => run_command("bay -t C -s {path}"))
+    match run.exit_code {
+      0 => expect run.stdout == advice and read_file(path) == after
+      2 => expect run.stdout == "" and read_file(path) == before
+      3 => expect run.stdout == advice and run.stderr.contains("check {path}")
+      else =>
+        expect run.exit_code == 137 and (read_file(path) == before or read_file(path) == after)
+    }
+  })
+}
+
+test "the advice is printed just when a failing disk has let the new file in" with scenarios {
+  (path, good_syncs) = (each("bay", "new"), each(0, 1))
+  with_tool(() => {
+    before = read_file(path)
+    advice = run_command("bay -t C").stdout
+    main_host().edit_disk(disk => { disk.syncs_before_failure = good_syncs })
+    run = run_command("bay -t C -s {path}")
+    expect (run.exit_code, run.stdout, read_file(path))
+      == if good_syncs == 0 { (2, "", before) } else { (3, advice, small_bay.replace(" C:1", "")) }
+  })
 }
