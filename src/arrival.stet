@@ -97,6 +97,14 @@ pub fn advise(edit search: Search, bay: Bay, batch: Batch) -> Advice {
   :put_on(best, choices)
 }
 
+// The stack has room, and the container on top of it is all that changes.
+pub spec fn leads_to(before: Bay, container: Container, to: Int, after: Bay) -> Bool {
+  stack = before.stacks.get(to) else return false
+  stack.size < before.height
+    and after.height == before.height
+    and after.stacks == before.stacks.with_item_at(to, stack + [container])
+}
+
 // The stack has room, and the odds are those of the bay with the arrival on it.
 spec fn is_weighed(bay: Bay, batch: Batch, choice: Choice) -> Bool {
   bay.has_room_on(choice.stack)

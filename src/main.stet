@@ -58,13 +58,25 @@ fn answer(text: Str, trucks: [Text], coming: Arrival?, idle_time: Allowance? = n
     report.expected,
   ]
 
+  // The crane leaves just these stacks by making the listed lifts for the trucks, then the listed
+  // idle moves, and then stacking the arrival as it's advised to.
+  claim if succeeds {
+    last bay_file.parse returned start
+      and last pickup.serve_all returned pickups
+      and any served: Bay {
+        any restacked: Bay {
+          pickup.all_lead_to(pickups, start, served)
+            and follows_idle_advice(served, restacked)
+            and follows_arrival_advice(restacked, coming, result.left)
+        }
+      }
+  }
+
   var bay = bay_file.parse(text)
   var search = Search.new()
   var sections: List<Text> = [report.drawing(bay)]
-  for name in trucks.map(bay_file.parse_name) {
-    sections.push(report.crane_steps(pickup.serve(edit search, edit bay, name)))
-  }
-
+  pickups = pickup.serve_all(edit search, edit bay, trucks.map(bay_file.parse_name))
+  sections.append(pickups.map(report.crane_steps))
   if coming is some(known) { arrival.check_name(bay, known) }
 
   var has_changed = not trucks.is_empty()
@@ -94,6 +106,25 @@ fn arrival_section(edit search: Search, edit bay: Bay, coming: Arrival?) -> Text
 
   guide = arrival.spans(bay).map(span => (span, arrival.advise(edit search, bay, span.first)))
   report.arrival_guide(guide)
+}
+
+// These two ask about the advice that was handed over to be worded.
+spec fn follows_idle_advice(before: Bay, after: Bay) -> Bool {
+  (report.idle_advice called or after == before) and every report.idle_advice(advice) returned _ {
+    idle.leads_to(before, advice.advised().moves, after)
+  }
+}
+
+spec fn follows_arrival_advice(before: Bay, coming: Arrival?, after: Bay) -> Bool {
+  (report.arrival_advice called or after == before)
+    and every report.arrival_advice(batch, advice) returned _ {
+      if advice is :put_on(best, _) and coming?.name is some(name) {
+        batch == coming?.batch
+          and arrival.leads_to(before, Container { name, batch }, best.stack, after)
+      } else {
+        after == before
+      }
+    }
 }
 
 fn refuse(message: Str) -> u8 { io.report(1, "dig: {system.unquoted_line(message)}") }

@@ -1,4 +1,4 @@
-// Serves a truck that has come. It's told of that truck alone, so it can't rely on a later one.
+// Serves a truck that has come. `serve` is told of no other, so it can't rely on a later one.
 import ./bay { Bay, Container, Spot, copies }
 import ./ideal
 import ./search { Search, fewest_at, orders_at }
@@ -8,6 +8,20 @@ pub data Pickup { container: Container, from: Size, moves: List<Move> }
 pub data Move { container: Container, to: Size }
 
 pub type WrongTruck = not_in_bay(Text) | too_early(Container)
+
+// Serves the trucks one at a time, in the order that they came.
+pub fn serve_all(edit search: Search, edit bay: Bay, names: [Text]) -> List<Pickup> {
+  claim if succeeds { all_lead_to(result, old bay, bay) }
+
+  var pickups = List<Pickup>()
+  for name in names {
+    invariant all_lead_to(pickups, old bay, bay)
+
+    pickups.push(serve(edit search, edit bay, name))
+  }
+
+  pickups
+}
 
 pub fn serve(edit search: Search, edit bay: Bay, name: Str) -> Pickup {
   // A truck is served just when its container is in the earliest batch.
@@ -91,6 +105,13 @@ spec fn is_best(pickup: Pickup, before: Bay, spot: Spot, after: Bay) -> Bool {
   orders == orders_at(before, spot)
     and pickup.moves.size * orders + ideal.fewest_lifts(after.height, after.layout())
       == fewest_at(before, spot)
+}
+
+pub spec fn all_lead_to(pickups: [Pickup], before: Bay, after: Bay) -> Bool {
+  pickup = pickups.last() else return after == before
+  any between: Bay {
+    all_lead_to(pickups[..pickups.size - 1], before, between) and leads_to(pickup, between, after)
+  }
 }
 
 // After the moves, the container is on top of its stack, and lifting it off leaves `after`.
