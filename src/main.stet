@@ -136,6 +136,26 @@ fn saves_in_place(options: Options) -> Bool {
 }
 
 fn main() -> u8 {
+  // Nothing is written but the bay that's left, once, and only with --save. Any arrival has a name.
+  claim never uses files except [files.read, saving.save]
+  claim saving.save.calls.size <= 1 and answer.calls.size <= 1
+  claim before saving.save(_, saved, _) {
+    last cli.read<Options> returned options
+      and options.save is not none
+      and any answer(_, _, coming, _) returned output {
+        saved == bay_file.text_of(output.left) and (coming is none or coming?.name is not none)
+      }
+  }
+
+  // A run that ends with 1 or 2 has saved nothing, and a save that fails ends the run with 2.
+  claim if result == 1 or result == 2 { saving.save never returned _ }
+  claim if saving.save failed { result == 2 }
+
+  // With --save, a run that ends with 0 has saved the bay.
+  claim after cli.read<Options> returned options {
+    result != 0 or options.save is none or saving.save returned :saved
+  }
+
   options = cli.read<Options>("dig") catch error { return cli.report(error) }
   is_in_place = saves_in_place(options) catch error { return io.report(2, "dig: {error}") }
   input = io.reader_or_stdin(options.file?.path()).read_all() catch error {
