@@ -42,7 +42,7 @@ example.bay, and a bare `stack` would be an empty one:
     4 or later           3  59/12 (4.917)
 
 - `tmp/dig example.bay --arrival 2` compares the stacks that have room for an arrival in batch 2,
-  and prints the odds with it on the best one.
+  and prints the odds with it on the best one. `--arrival G:2` also names it, and prints the same.
 - `tmp/dig example.bay --truck A --truck D` prints the crane's moves for the trucks that have come,
   in that order. The odds and the arrival's advice are then for the bay that's left.
 - `tmp/dig example.bay --idle 3` finds the best plan of up to 3 moves for a crane that's idle. It
@@ -62,12 +62,26 @@ example.bay, and a bare `stack` would be an empty one:
 
   Each row is for the best plan of up to that many moves, which needn't be the start of the one
   that's listed.
+- `--save FILE` writes the bay as it stands once the advice has been followed, for the next run. An
+  arrival needs a name for that, and is left out if it's told to use another bay. FILE is replaced,
+  and may be the bay's own file, though comments aren't kept. So
+  `tmp/dig example.bay --idle 2 --arrival G:3 --save example.bay` leaves:
 
-It exits with 1 if it refuses the bay or a truck, with 2 for a wrong option or a file that can't be
-read, and with 101 if its output can't be written. Most bays take milliseconds, and the slowest that
-we've found, which is the last in test/largest.sh, takes about 8 seconds and 330 MB. So does the
-slowest with `--idle`, which is `slowest` in test/idle.sh. With up to six stacks and a height limit
-of up to five, the slowest that we've found takes under 3 seconds, with `--idle 5` and an arrival.
+      height 3
+      stack A:1 B:2 C:1
+      stack G:3
+      stack F:2 E:3 D:1
+
+It exits with 1 if it refuses the bay, a truck or an arrival whose name is already in the bay, and
+with 2 for a wrong option or a file that can't be read or written. Either way it prints no advice,
+and leaves FILE as it was. It exits with 3 if the disk reports an error when FILE may already have
+been replaced. The advice is then printed, and you should check FILE. It exits with 101 if its
+output can't be written, which is after the bay has been saved.
+
+Most bays take milliseconds, and the slowest that we've found, which is the last in test/largest.sh,
+takes about 8 seconds and 330 MB. So does the slowest with `--idle`, which is `slowest` in
+test/idle.sh. With up to six stacks and a height limit of up to five, the slowest that we've found
+takes under 3 seconds, with `--idle 5` and an arrival.
 
 ## What's proved
 - Only a top container is ever lifted, and no stack exceeds the height limit. That holds for the
@@ -95,6 +109,12 @@ of up to five, the slowest that we've found takes under 3 seconds, with `--idle 
   expected lifts of the table's last row.
 - The idle moves prepare for an arrival just when the bay can take it, and they never change
   whether it can.
+- The bay that's handed on to be saved is just what the crane leaves by making the trucks' lifts,
+  then the advised idle moves, and then putting any arrival on its advised stack. An arrival that's
+  turned away is left out.
+- Nothing is written but that bay, at most once, and only with `--save`. With it, a run that ends
+  with 0 has saved the bay. A run that ends with 1 or 2 has either not tried to save, or tried and
+  been told that it failed. That such a failure leaves FILE as it was is only tested.
 
 Apart from the idle moves, a plan here moves a box only when it's above the container whose truck is
 waiting. A crane that tidies again later can sometimes take fewer lifts. "The fewest" is defined in
@@ -112,8 +132,15 @@ The proofs begin with the bay that has been read, and end with the results befor
 - Which idle plan is advised when several leave the same expected lifts. It's compared with a model
   that lists every plan: of up to three moves on thousands of small bays, of up to five on random
   ones of up to eight containers, and of up to two on random bays of ten and eleven.
-- The trucks, the idle moves and the arrival are taken in that order, each from the bay that the one
-  before left, and the bay is drawn again when it should be.
+- The trucks are served in the order given, each section's advice is for the bay that the one before
+  left, and the bay is drawn again when it should be.
+- The saved file's text, that it reads back as the same bay, and that it goes to FILE. Over several
+  runs on random bays, it's compared with a crane that knows only the printed lines.
+- A save that fails leaves FILE as it was and prints no advice, and a kill or a power cut leaves the
+  old bay or the new one. Each is tried at every file operation of a simulated disk.
+- Of two runs that read FILE by name and save over it at once, neither undoes the other. The later
+  to finish exits with 2, and can be run again.
+- An arrival's name is refused if the file couldn't hold it, or if it's already in the bay.
 - No later truck sways the choice between two such places. The code that serves a truck is told of
   no other, and the model has to make one choice for all the orders that look the same so far.
 - A bay or an arrival is refused as too full only if some order really would leave the crane stuck.
