@@ -14,11 +14,7 @@ pub fn serve_all(edit search: Search, edit bay: Bay, names: [Text]) -> List<Pick
   claim if succeeds { all_lead_to(result, old bay, bay) }
 
   var pickups = List<Pickup>()
-  for name in names {
-    invariant all_lead_to(pickups, old bay, bay)
-
-    pickups.push(serve(edit search, edit bay, name))
-  }
+  for name in names { pickups.push(serve(edit search, edit bay, name)) }
 
   pickups
 }

@@ -70,10 +70,10 @@ pub proof fn dropping_empty_stacks(a: [[Batch]], b: [[Batch]]) {
   claim are_interchangeable(a, b) and box_count(a) == box_count(b)
 
   used = a.filter(stack => stack.size > 0)
-  prove box_count(a) == box_count(used)
+  prove box_count(a) == box_count(used)  // An empty stack has no boxes.
   prove box_count(b) == box_count(used)  // Both have just the boxes in those stacks.
   prove every stack in a + b { stack.size == 0 or a.count_of(stack) == b.count_of(stack) } by {
-    only_used_count(a, stack)
+    only_used_count(a, stack)  // A stack in use is there as often without the empty ones.
     only_used_count(b, stack)  // And the same for the other side.
   }
 }

@@ -99,7 +99,7 @@ proof fn has_twin(a: [[Batch]], b: [[Batch]], from_a: Int, from_b: Int, to: Int)
   claim any at in 0..b.size { at != from_b and b[at] == a[to] }
 
   if a[to].size > 0 {
-    prove b.with_item_at(from_b, []).count_of(a[to]) > 0
+    prove b.with_item_at(from_b, []).count_of(a[to]) > 0  // A stack in use has a copy in b.
   } else if a.size == b.size {
     same_sums(a, b, stack => min(stack.size, 1))
     prove a.sum(stack => min(stack.size, 1)) < a.size
