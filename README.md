@@ -138,8 +138,8 @@ The proofs begin with the bay that has been read, and end with the results befor
   runs on random bays, it's compared with a crane that knows only the printed lines.
 - A save that fails leaves FILE as it was and prints no advice, and a kill or a power cut leaves the
   old bay or the new one. Each is tried at every file operation of a simulated disk.
-- Of two runs that read FILE by name and save over it at once, neither undoes the other. The later
-  to finish exits with 2, and can be run again.
+- Of two runs that read FILE by name and save over it at once, neither undoes the other. One that
+  finds FILE changed exits with 2, and can be run again.
 - An arrival's name is refused if the file couldn't hold it, or if it's already in the bay.
 - No later truck sways the choice between two such places. The code that serves a truck is told of
   no other, and the model has to make one choice for all the orders that look the same so far.
