@@ -84,44 +84,50 @@ test/idle.sh. With up to six stacks and a height limit of up to five, the slowes
 takes under 3 seconds, with `--idle 5` and an arrival.
 
 ## What's proved
-- Only a top container is ever lifted, and no stack exceeds the height limit. That holds for the
-  moves that the search tries. The moves that are listed for a truck keep both rules too, and making
-  them in the old bay gives just the bay that the later advice is for.
-- In a bay that's accepted, a truck is served just when its container is in the earliest batch. That
-  container leaves once, every other stays, and the extra lifts are just the boxes above it.
+The proofs cover how each piece of advice is worked out for a given bay. The steps around that are
+only tested: reading the bay, giving each piece your options and the right bay, printing the
+results, and writing the file.
+
+The crane:
+- Only a top container is ever lifted, and no stack exceeds the height limit. That holds for a
+  truck's moves, for idle moves and for an arrival.
+- A truck is served just when its container is in the earliest batch. That container leaves once,
+  every other stays, and the extra lifts are just the boxes above it. Idle moves lose no container.
 - In a bay that's accepted, there's always a place for a box that has to be moved aside, whichever
-  trucks come and wherever the arrival is advised to go. The search never gives up on such a bay.
-- The odds are out of just as many pickup orders as there are, and the expected number of extra
-  lifts is exactly the fewest that any plan can reach without knowing which truck comes later. No
-  shortcut in the search changes that number.
-- The moves for a truck are those of such a plan, so following the advice reaches that number.
-- Every stack with room is weighed for an arrival that's taken in. Each gets its own exact expected
-  lifts, over the same number of orders, and the one that's advised has the fewest.
-- A bay of eleven turns every arrival away for that reason, and no smaller bay does.
-- With an arrival where it was advised to go, a bay has at most eleven containers, is neither too
-  tall nor too full, and has just the expected lifts and the number of orders that the advice gave.
-- No plan of up to N idle moves leaves fewer expected extra lifts than the one that's advised, with
-  any arrival that's taken in on its best stack. Each row of the table is likewise the fewest for
-  its number of moves, and some plan of up to that many reaches it.
-- The crane can make the advised idle moves in order, lifting only top containers and keeping to the
-  height limit. They leave just the bay that's handed on for the later odds and advice, with every
-  container still in it. That bay, with any such arrival where it's then advised to go, has the
-  expected lifts of the table's last row.
-- The idle moves prepare for an arrival just when the bay can take it, and they never change
-  whether it can.
-- The bay that's handed on to be saved is just what the crane leaves by making the trucks' lifts,
-  then the advised idle moves, and then putting any arrival on its advised stack. An arrival that's
-  turned away is left out.
-- Nothing is written but that bay, at most once, and only with `--save`. With it, a run that ends
-  with 0 has saved the bay. A run that ends with 1 or 2 has either not tried to save, or tried and
-  been told that it failed. That such a failure leaves FILE as it was is only tested.
+  trucks come and wherever an arrival is advised to go.
+
+The expected extra lifts:
+- They're an exact average over all the pickup orders, and the fewest that any plan can reach
+  without knowing which truck comes later. The odds of each number of lifts are only tested.
+- The moves that are advised for a truck are those of such a plan.
+
+An arrival:
+- If it's taken in, each stack with room gets its exact expected lifts, and the one that's advised
+  has the fewest.
+- With the arrival on that stack, the bay has at most eleven containers, is neither too tall nor too
+  full, and has just the expected lifts that the advice gave.
+- A bay of eleven turns every arrival away for that reason, and no smaller bay gives that reason.
+
+Idle moves:
+- No plan of up to N moves leaves fewer expected extra lifts than the one that's advised, and
+  following it leaves just the number in the table's last row. Each other row is likewise the fewest
+  that can be reached with up to that many moves.
+- If an arrival is given and the bay can take it, those numbers are with the arrival on its best
+  stack. Idle moves never change whether the bay can take it.
+
+Saving:
+- The bay to be saved is just what the crane leaves by making the trucks' lifts, then the advised
+  idle moves, and then putting any arrival on its advised stack. An arrival that's turned away is
+  left out.
+- A run tries to save at most once, only with `--save`, and writes no file otherwise.
+- With `--save`, a run ends with 0 only if the save reported success. A run that ends with 1 or 2
+  either didn't try to save, or the save reported failure. That FILE then holds the new bay after a
+  success, and is untouched after a failure, is only tested.
 
 Apart from the idle moves, a plan here moves a box only when it's above the container whose truck is
 waiting. A crane that tidies again later can sometimes take fewer lifts. "The fewest" is defined in
 src/ideal.stet, which tries every truck, every place and every idle move in turn. The lemmas are in
 src/proofs/.
-
-The proofs begin with the bay that has been read, and end with the results before they're worded.
 
 ## What's only tested
 - How the orders divide among the numbers of extra lifts, which is each row of the odds, and which
@@ -132,17 +138,20 @@ The proofs begin with the bay that has been read, and end with the results befor
 - Which idle plan is advised when several leave the same expected lifts. It's compared with a model
   that lists every plan: of up to three moves on thousands of small bays, of up to five on random
   ones of up to eight containers, and of up to two on random bays of ten and eleven.
-- The trucks are served in the order given, each section's advice is for the bay that the one before
-  left, and the bay is drawn again when it should be.
+- Every truck is served, in the order given, and the idle moves are planned for the N and the
+  arrival that you gave. Each section's advice is for the bay that the one before left, and the bay
+  is drawn again when it should be.
 - The saved file's text, that it reads back as the same bay, and that it goes to FILE. Over several
   runs on random bays, it's compared with a crane that knows only the printed lines.
 - A save that fails leaves FILE as it was and prints no advice, and a kill or a power cut leaves the
   old bay or the new one. Each is tried at every file operation of a simulated disk.
 - Of two runs that read FILE by name and save over it at once, neither undoes the other. One that
-  finds FILE changed exits with 2, and can be run again.
+  finds FILE changed exits with 2, and can be run again. But a change can be lost without warning if
+  the bay comes from standard input, or, rarely, if a third run saves too (see REVIEWS.md).
 - An arrival's name is refused if the file couldn't hold it, or if it's already in the bay.
-- No later truck sways the choice between two such places. The code that serves a truck is told of
-  no other, and the model has to make one choice for all the orders that look the same so far.
+- No later truck sways the choice between two places with the same expected lifts. The code that
+  serves a truck is told of no other, and the model has to make one choice for all the orders that
+  look the same so far.
 - A bay or an arrival is refused as too full only if some order really would leave the crane stuck.
   For a bay, that counts every order, even one that a `--truck` has ruled out.
 - Once an arrival is written into the bay's file where it was advised to go, the file is accepted,
