@@ -1266,3 +1266,55 @@ test "the advice is printed just when a failing disk has let the new file in" wi
       == if good_syncs == 0 { (2, "", before) } else { (3, advice, small_bay.replace(" C:1", "")) }
   })
 }
+
+fn is_wrong_option(run: CommandResult, option: Str) -> Bool {
+  run.exit_code == 2 and run.stdout == "" and run.stderr.contains(option)
+}
+
+test "a second arrival or a second file to save is a wrong option" with scenarios {
+  (options, repeated) = each(
+    ("-a G:1 -a H:2 -s example.bay", "--arrival"),
+    ("-t C -s backup.bay --save example.bay", "--save"),
+  )
+  with_tool(() => {
+    write_file("example.bay", example_bay)
+    expect is_wrong_option(run_command("example.bay {options}"), repeated)
+    expect read_file("example.bay") == example_bay and read_file("backup.bay") is none
+  })
+}
+
+test "a truck can be given again, in either spelling" with scenarios {
+  rest = """
+    Truck for C: 0 extra lifts
+      load C from stack 1
+
+    Truck for D: 1 extra lift
+      move E from stack 2 to stack 1
+      load D from stack 2
+
+    Bay of 4 containers, height limit 3
+
+    tier 3  E:3  .  .
+    tier 2  B:2  .  .
+    tier 1  A:1  .  F:2
+    stack   1    2  3
+
+    Expected extra lifts: 2, over 2 pickup orders
+
+    extra lifts  odds  percent
+              2     1  100.00%  ########################################
+
+    Next arrival
+
+    its batch   best stack  expected extra lifts
+    1                    3  2
+    2                    3  5/2 (2.500)
+    3                    2  5/2 (2.500)
+    4 or later           2  2
+
+    """
+  with_tool(() => {
+    (drawing, _) = run_command("bay").stdout.cut_text("Expected")
+    expect run_command("bay -t C --truck D") == CommandResult { stdout: drawing + rest }
+  })
+}
