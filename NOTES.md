@@ -25,6 +25,7 @@
 10. The stacks that `--save` writes are just those that the crane leaves by following the printed
     advice.
 11. A run that ends with exit code 1 or 2 leaves the file that `--save` names as it was.
+12. No option is dropped in silence.
 
 ## Other rules
 - A bay may hold eleven containers: the brief's ten and one arrival. A twelfth is refused with its

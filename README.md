@@ -72,6 +72,8 @@ example.bay, and a bare `stack` would be an empty one:
       stack G:3
       stack F:2 E:3 D:1
 
+Only `--truck` can be repeated. Giving another option twice is wrong, even with the same value.
+
 It exits with 1 if it refuses the bay, a truck or an arrival whose name is already in the bay, and
 with 2 for a wrong option or a file that can't be read or written. Either way it prints no advice,
 and leaves FILE as it was. It exits with 3 if the disk reports an error when FILE may already have
@@ -148,6 +150,7 @@ src/proofs/.
 - Of two runs that read FILE by name and save over it at once, neither undoes the other. One that
   finds FILE changed exits with 2, and can be run again. But a change can be lost without warning if
   the bay comes from standard input, or, rarely, if a third run saves too (see REVIEWS.md).
+- A second `--arrival`, `--idle` or `--save` is refused, in every spelling.
 - An arrival's name is refused if the file couldn't hold it, or if it's already in the bay.
 - No later truck sways the choice between two places with the same expected lifts. The code that
   serves a truck is told of no other, and the model has to make one choice for all the orders that

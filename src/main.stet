@@ -156,7 +156,7 @@ fn main() -> u8 {
     result != 0 or options.save is none or saving.save returned :saved
   }
 
-  options = cli.read<Options>("dig") catch error { return cli.report(error) }
+  options = cli.read<Options>("dig", reject_repeats: true) catch error { return cli.report(error) }
   is_in_place = saves_in_place(options) catch error { return io.report(2, "dig: {error}") }
   input = io.reader_or_stdin(options.file?.path()).read_all() catch error {
     return io.report(2, "dig: {error}")

@@ -1318,3 +1318,24 @@ test "a truck can be given again, in either spelling" with scenarios {
     expect run_command("bay -t C --truck D") == CommandResult { stdout: drawing + rest }
   })
 }
+
+fn spellings(short: Str, long: Str, value: Str) -> List<Text> {
+  ["{short} {value}", "{short}{value}", "{long} {value}", "{long}={value}"]
+}
+
+test "no other option can be given twice, however it's spelled" with scenarios {
+  (short, long, value, other) = each(
+    ("-a", "--arrival", "G:1", "H:2"),
+    ("-i", "--idle", "1", "2"),
+    ("-s", "--save", "bay", "new"),
+  )
+  with_tool(() => {
+    for first in spellings(short, long, value) {
+      for second in spellings(short, long, value) + spellings(short, long, other) {
+        expect is_wrong_option(run_command("{first} bay -t C {second}"), long)
+      }
+    }
+
+    expect read_file("bay") == small_bay and read_file("new") is none
+  })
+}
