@@ -1339,3 +1339,48 @@ test "no other option can be given twice, however it's spelled" with scenarios {
     expect read_file("bay") == small_bay and read_file("new") is none
   })
 }
+
+const comment_help =
+  "a `#` on a `stack` line must stand alone to begin a comment, as in `stack A:1 # note`"
+
+test "a `#` that would hide containers is refused" with scenarios {
+  yard = "height 3\nstack #1 A:1 B:2\nstack #2 C:1\nstack #3\n"
+  with_tool(() => {
+    write_file("yard.bay", yard)
+    expect run_command("yard.bay --save yard.bay") == refusal("line 2: {comment_help}")
+    expect read_file("yard.bay") == yard
+    expect run_command("", input: "height 3\nstack A:1 B:2 # by the gate\nstack D:1#2 E:2\nstack\n")
+      == refusal("line 3: {comment_help}")
+    for line in ["stack A:1 #note", "stack# note"] {
+      expect run_command("", input: "height 3\n{line}") == refusal("line 2: {comment_help}")
+    }
+  })
+}
+
+test "a lone `#` begins a comment, and so does any `#` on another line" with scenarios {
+  input = "#yard 4\nheight 3#limit\nstack A:1 B:2 # was #4471:2\nstack #\n#stack Z:1\n"
+    + "stack C:1 D:2\t#\tE:3 is due\n"
+  expected = """
+    Bay of 4 containers, height limit 3
+
+    tier 2  B:2  .  D:2
+    tier 1  A:1  .  C:1
+    stack   1    2  3
+
+    Expected extra lifts: 2, over 4 pickup orders
+
+    extra lifts  odds  percent
+              2     1  100.00%  ########################################
+
+    Next arrival
+
+    its batch   best stack  expected extra lifts
+    1                    2  8/3 (2.667)
+    2                    2  5/2 (2.500)
+    3 or later           2  2
+
+    """
+  with_tool(() => {
+    expect run_command("", input: input) == CommandResult { stdout: expected }
+  })
+}
