@@ -75,6 +75,46 @@ test "a bay reads the same whatever its comments and line endings" (seed: u64) {
   expect parse(text + "oops") fails :at_line(number, :unknown_line) and number == lines.size + 1
 }
 
+// Every way to follow `stack` with up to five spaces, `#`s, containers and other words.
+fn stack_lines() -> List<Text> {
+  var lines: List<Text> = ["stack"]
+  for name in ["A", "B", "C", "D", "E"] {
+    pieces: List<Text> = ["", " ", "\u{a0}", "#", "{name}:1", "x"]
+    lines = lines.flat_map(line => pieces.map(piece => line + piece))
+  }
+
+  lines
+}
+
+test "a `stack` line is refused, or else all that comes before a lone `#` is saved" {
+  for line in stack_lines() {
+    words = unicode.words(line)
+    listed = words[..words.find("#") else words.size]
+    bay = parse("height 9\n{line}\nstack") catch _ {
+      expect listed[0] != "stack"
+        or listed[1..].any(
+          word => word.has('#') or word.count(":") != 1 or not word.ends_with(":1")
+        )
+      continue
+    }
+
+    expect text_of(bay) == "height 9\n{listed.join(" ")}\nstack\n"
+  }
+}
+
+test "nothing but a space of some kind lets a `#` stand alone" {
+  for char in samples.chars_where(_ => true) {
+    for line in ["stack A:1{char}# B:2", "stack A:1 #{char}# B:2"] {
+      bay = parse("height 1\n{line}") catch _ {
+        expect not char.is_space()
+        continue
+      }
+
+      expect char.is_space() and bay.size() == 1
+    }
+  }
+}
+
 fn is_unseen(char: Char) -> Bool {
   unicode.category(char).label is "Cc" | "Zs" | "Zl" | "Zp" or unicode.is_default_ignorable(char)
 }
