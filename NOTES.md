@@ -25,7 +25,8 @@
 10. The stacks that `--save` writes are just those that the crane leaves by following the printed
     advice.
 11. A run that ends with exit code 1 or 2 leaves the file that `--save` names as it was.
-12. No option is dropped in silence.
+12. No option is dropped in silence, and nor is a container on a `stack` line, unless it follows a
+    lone `#`.
 
 ## Other rules
 - A bay may hold eleven containers: the brief's ten and one arrival. A twelfth is refused with its
@@ -59,8 +60,9 @@
   one character or two, and a no-break space separates words like any other space.
 - Names may be in any alphabet, and look-alike letters of two alphabets, such as the Latin `A` and
   the Cyrillic `А`, are different.
-- In a bay's file, `#` begins a comment. A line ends at any of Unicode's line breaks, such as LF,
-  CR LF or a lone CR.
+- A line of a bay's file ends at any of Unicode's line breaks, such as LF, CR LF or a lone CR.
+- The spaces around a lone `#` are any of Unicode's White_Space, which a zero-width space isn't. A
+  `stack` line with a misplaced `#` is refused for that, whatever else is wrong with it.
 - The arrival is stacked before the next truck comes, and then leaves with its batch, even if that's
   earlier than any in the bay. Stacking it isn't an extra lift.
 - Telling an arrival to use another bay is advice, so the exit code is 0. With `--save`, the bay is

@@ -16,6 +16,10 @@ example.bay, and a bare `stack` would be an empty one:
     stack D:1 E:3
     stack F:2
 
+A `#` begins a comment. On a `stack` line, the first `#` has to stand alone, with a space before it
+and a space or the line's end after it, so `stack #1 A:1` and `stack A:1 #note` are refused. All
+that follows a lone `#` is ignored, even if it looks like containers: `stack # 1 A:1 B:2` is empty.
+
 `tmp/dig example.bay` prints:
 
     Bay of 6 containers, height limit 3
@@ -150,6 +154,8 @@ src/proofs/.
 - Of two runs that read FILE by name and save over it at once, neither undoes the other. One that
   finds FILE changed exits with 2, and can be run again. But a change can be lost without warning if
   the bay comes from standard input, or, rarely, if a third run saves too (see REVIEWS.md).
+- No container before a lone `#` is left out of the bay. That's tried on every short `stack` line of
+  spaces, `#`s and words, and with each of Unicode's characters beside a `#`.
 - A second `--arrival`, `--idle` or `--save` is refused, in every spelling.
 - An arrival's name is refused if the file couldn't hold it, or if it's already in the bay.
 - No later truck sways the choice between two places with the same expected lifts. The code that

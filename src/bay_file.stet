@@ -12,6 +12,7 @@ pub table Mistake | message: Str {
   second_height   | "the height limit was already given"
   bad_container   | "expected each container as NAME:BATCH, where BATCH is a whole number from 1 up"
   invisible_char  | "a container's name has an invisible character, so type it again"
+  joined_hash     | "a `#` on a `stack` line must stand alone to begin a comment, as in `stack A:1 # note`"
   repeated_name   | "two containers have the same name"
   too_many        | "a bay can have at most {max_containers} containers"
 }
@@ -22,8 +23,9 @@ pub type ParseError = at_line(number: Int, Mistake) | no_height | no_stacks
 pub fn parse(text: Str) -> Bay {
   var draft = Draft {}
   for index, line in lines_of(text) {
-    (content, _) = line.cut('#')
-    draft.add(unicode.words(content)) catch mistake { fail ParseError.at_line(index + 1, mistake) }
+    draft.add(words_before_comment(line)) catch mistake {
+      fail ParseError.at_line(index + 1, mistake)
+    }
   }
 
   height = draft.height else fail ParseError.no_height
@@ -37,6 +39,18 @@ fn lines_of(text: Str) -> List<Str> {
 }
 
 fn is_line_break(char: Char) -> Bool { char is '\n'..='\r' | '\u{85}' | '\u{2028}' | '\u{2029}' }
+
+// A `#` that's joined to a word on a `stack` line may be meant as a label or a part of a name, and
+// taking it for a comment would hide the containers after it.
+fn words_before_comment(line: Str) -> List<Str> {
+  (content, comment) = line.cut('#')
+  words = unicode.words(content)
+  if words is ["stack", ..] and comment is not none {
+    if unicode.words(line).first_where(word => word.has('#')) != "#" { fail Mistake.joined_hash }
+  }
+
+  words
+}
 
 type Draft { height: Height? = none, stacks: List<Stack> = [], names: Set<Text> = Set() }
 

@@ -67,7 +67,8 @@ test "a bay reads the same whatever its comments and line endings" (seed: u64) {
   lines = samples.text_of(height, bay.stacks).lines()
   var rng = random.new(seed), text = ""
   for line in lines {
-    comment = ["", " # stack Z:1", "#"][rng.below(3)]
+    bare = if line.starts_with("stack") { " #" } else { "#" }
+    comment = ["", " # stack Z:1", bare][rng.below(3)]
     text.add(line + comment + line_endings[rng.below(line_endings.size)])
   }
 
