@@ -1,9 +1,10 @@
 // These tests run the real main on a simulated machine.
 import random
+import sim
 import unicode
 import server/scenarios {
-  CommandResult, check_all_or_nothing, check_concurrent, main_host, read_file, run_command,
-  write_file,
+  CommandResult, HostProcess, check_all_or_nothing, check_concurrent, main_host, read_file,
+  run_command, start_command, write_file,
 }
 import ./plain_search { PlainSearch, best_of }
 import ./model
@@ -1382,5 +1383,51 @@ test "a lone `#` begins a comment, and so does any `#` on another line" with sce
     """
   with_tool(() => {
     expect run_command("", input: input) == CommandResult { stdout: expected }
+  })
+}
+
+// Holds up the run that's under way for a second, just before its nth file operation from now, and
+// calls `meanwhile`. Returns none if the run ends first.
+fn interrupt<T: Owned>(n: Int, meanwhile: concurrent fn() -> T) -> T? {
+  // Both sides end at the same moment, so the run can be interrupted again before it goes on.
+  end = Clock.monotonic() + 1s
+  (_, outcome) = sim.pause_at_file_operation(
+    n,
+    1m,
+    () => sim.sleep(1s),
+    _ => {
+      done = meanwhile()
+      sim.sleep(max(end - Clock.monotonic(), 0s))
+      done
+    },
+  )
+  outcome
+}
+
+fn finish(run: HostProcess) -> CommandResult {
+  exit_code = run.wait_for_exit(1m) else panic("the run hangs")
+  CommandResult { exit_code, stdout: run.stdout(), stderr: run.stderr() }
+}
+
+test "a slow run doesn't undo a save, though another came just as it started" with scenarios {
+  with_tool(() => {
+    var gave_way = false
+    for n in 1..=10 {
+      write_file("bay", small_bay)
+      started = start_command("bay -t C -s bay")
+      expect interrupt(2, () => run_command("bay -s bay"))?.exit_code == 0
+      third =
+        interrupt(n, () => run_command("bay -t D -a L:4 -s bay")) else panic("it's still going")
+      slow = finish(started)
+      saved = read_file("bay") else panic("it's there")
+      expect saved.contains("L:4") == (third.exit_code == 0)
+      expect saved.contains("D:1") == (third.exit_code != 0)
+      if saved.contains("C:1") {
+        expect slow.exit_code == 2 and slow.stdout == "" and slow.stderr.contains("changed")
+        gave_way = true
+      }
+    }
+
+    expect gave_way
   })
 }
