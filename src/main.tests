@@ -1,6 +1,8 @@
 // These tests run the real main on a simulated machine.
+import file_details
 import random
 import sim
+import tasks
 import unicode
 import server/scenarios {
   CommandResult, HostProcess, check_all_or_nothing, check_concurrent, main_host, read_file,
@@ -1429,5 +1431,69 @@ test "a slow run doesn't undo a save, though another came just as it started" wi
     }
 
     expect gave_way
+  })
+}
+
+const empty_bay = "height 1\nstack\nstack\nstack\nstack\nstack\nstack\n"
+
+// Each run has tried to take in a container of its own, and the first run's is 0.
+fn expect_no_save_lost(runs: [CommandResult]) {
+  saved = read_file("bay") else panic("it's there")
+  for name, run in runs {
+    if saved.contains(" {name}:1") {
+      expect run.exit_code == 0
+    } else {
+      expect run.exit_code == 2 and run.stdout == "" and run.stderr.contains("changed")
+    }
+  }
+
+  expect runs.any(run => run.exit_code == 0)
+}
+
+test "no save is undone, wherever a run is overtaken twice and however it names the bay"
+    with scenarios {
+  (path, first, second) = (each("bay", "link", "BAY"), each(1..=30), each(1..=30))
+  with_tool(() => {
+    write_file("bay", empty_bay)
+    main_host().edit_disk(disk => {
+      disk.ignores_case = true
+      with Fs, Disk, FileInfo, FileControl = edit disk { file_details.make_symlink("bay", "link") }
+    })
+
+    started = start_command("bay -a 0:1 -s {path}")
+    others = [
+      interrupt(first, () => run_command("bay -a 1:1 -s bay")),
+      interrupt(second, () => run_command("bay -a 2:1 -s bay")),
+    ].filter_map(run => run)
+    if first == 30 { expect others.is_empty() }  // So no operation was left out.
+    expect_no_save_lost([finish(started)] + others)
+  })
+}
+
+test "no save is undone, however many runs go at once" (seed: u64) with scenarios {
+  var rng = random.new(seed)
+  starts = List.filled_by(3 + rng.below(4), name => (name, Duration.from_ms(rng.below(60))))
+  with_tool(() => {
+    write_file("bay", empty_bay)
+    expect_no_save_lost(simulate(only: [], () => tasks.map(starts, ((name, delay)) => {
+      sim.sleep(delay)
+      run_command("bay -a {name}:1 -s bay")
+    })))
+  })
+}
+
+test "a run that saves to another file doesn't give way to changes" with scenarios {
+  n = each(1..=30)
+  with_tool(() => {
+    write_file("bay", empty_bay)
+    write_file("other", empty_bay)
+    started = start_command("bay -a 0:1 -s other")
+    overtaken = interrupt(n, () => {
+      write_file("other", small_bay)
+      run_command("bay -a 1:1 -s bay")
+    })
+
+    if n == 30 { expect overtaken is none }
+    expect finish(started).exit_code == 0
   })
 }
