@@ -27,6 +27,8 @@
 11. A run that ends with exit code 1 or 2 leaves the file that `--save` names as it was.
 12. No option is dropped in silence, and nor is a container on a `stack` line, unless it follows a
     lone `#`.
+13. Runs that name the same file as their bay and as FILE never undo each other's saves, however
+    many there are.
 
 ## Other rules
 - A bay may hold eleven containers: the brief's ten and one arrival. A twelfth is refused with its

@@ -151,9 +151,9 @@ src/proofs/.
   runs on random bays, it's compared with a crane that knows only the printed lines.
 - A save that fails leaves FILE as it was and prints no advice, and a kill or a power cut leaves the
   old bay or the new one. Each is tried at every file operation of a simulated disk.
-- Of two runs that read FILE by name and save over it at once, neither undoes the other. One that
-  finds FILE changed exits with 2, and can be run again. But a change can be lost without warning if
-  the bay comes from standard input, or, rarely, if a third run saves too (see REVIEWS.md).
+- Runs that name the same file as their bay and as FILE never undo each other's saves. One that
+  finds FILE changed exits with 2, and can be run again. That's tried with a run overtaken at every
+  pair of its file operations, and with up to six runs at once.
 - No container before a lone `#` is left out of the bay. That's tried on every short `stack` line of
   spaces, `#`s and words, and with each of Unicode's characters beside a `#`.
 - A second `--arrival`, `--idle` or `--save` is refused, in every spelling.

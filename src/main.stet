@@ -132,7 +132,7 @@ fn refuse(message: Str) -> u8 { io.report(1, "dig: {system.unquoted_line(message
 fn saves_in_place(options: Options) -> Bool {
   options.file is some(from)
     and options.save is some(to)
-    and io.is_same_file(from.path(), to.path())
+    and saving.is_in_place(from.path(), to.path())
 }
 
 fn main() -> u8 {

@@ -1452,21 +1452,26 @@ fn expect_no_save_lost(runs: [CommandResult]) {
 
 test "no save is undone, wherever a run is overtaken twice and however it names the bay"
     with scenarios {
-  (path, first, second) = (each("bay", "link", "BAY"), each(1..=30), each(1..=30))
+  (path, first) = (each("bay", "link", "BAY"), each(1..=30))
   with_tool(() => {
-    write_file("bay", empty_bay)
     main_host().edit_disk(disk => {
       disk.ignores_case = true
       with Fs, Disk, FileInfo, FileControl = edit disk { file_details.make_symlink("bay", "link") }
     })
 
-    started = start_command("bay -a 0:1 -s {path}")
-    others = [
-      interrupt(first, () => run_command("bay -a 1:1 -s bay")),
-      interrupt(second, () => run_command("bay -a 2:1 -s bay")),
-    ].filter_map(run => run)
-    if first == 30 { expect others.is_empty() }  // So no operation was left out.
-    expect_no_save_lost([finish(started)] + others)
+    var second = 1
+    loop {
+      write_file("bay", empty_bay)
+      started = start_command("bay -a 0:1 -s {path}")
+      others = [
+        interrupt(first, () => run_command("bay -a 1:1 -s bay")),
+        interrupt(second, () => run_command("bay -a 2:1 -s bay")),
+      ].filter_map(run => run)
+      if first == 30 { expect others.is_empty() }  // So no operation was left out.
+      expect_no_save_lost([finish(started)] + others)
+      if others.size < 2 { break }  // The run had ended.
+      second += 1
+    }
   })
 }
 
