@@ -1502,3 +1502,34 @@ test "a run that saves to another file doesn't give way to changes" with scenari
     expect finish(started).exit_code == 0
   })
 }
+
+fn is_in_doubt(run: CommandResult, advice: Str, path: Str) -> Bool {
+  run.exit_code == 3 and run.stdout == advice and run.stderr.contains("check {path}")
+}
+
+test "a save that went in ends with 3 on a disk's error, though another run follows it"
+    with scenarios {
+  with_tool(() => {
+    advice = run_command("bay -i 3 -a G:2").stdout
+    var followed = 0
+    for n in 1..=30 {
+      write_file("bay", small_bay)
+      main_host().edit_disk(disk => { disk.syncs_before_failure = 1 })
+      started = start_command("bay -i 3 -a G:2 -s bay")
+      other = interrupt(n, () => {
+        if read_file("bay") == small_bay { return none }
+        main_host().edit_disk(disk => { disk.syncs_before_failure = 2 })  // Just its own two work.
+        some(run_command("bay -t C -s bay"))
+      })
+
+      expect is_in_doubt(finish(started), advice, "bay")
+      if other is some(some(run)) {
+        expect run.exit_code == 0
+        expect read_file("bay") == "height 3\nstack G:2\nstack D:1 E:3\nstack F:2 B:2 A:1\n"
+        followed += 1
+      }
+    }
+
+    expect followed > 0
+  })
+}
