@@ -6,7 +6,7 @@ import tasks
 import unicode
 import server/scenarios {
   CommandResult, HostProcess, check_all_or_nothing, check_concurrent, main_host, read_file,
-  run_command, start_command, write_file,
+  run_command, remove_file, start_command, write_file,
 }
 import ./plain_search { PlainSearch, best_of }
 import ./model
@@ -1531,5 +1531,69 @@ test "a save that went in ends with 3 on a disk's error, though another run foll
     }
 
     expect followed > 0
+  })
+}
+
+// What can become of FILE once container 0 is in it. Its truck leaves just the text that was there.
+type Sequel = arrival | truck | removal
+
+fn Sequel.happen(self, path: Str) {
+  match self {
+    :arrival => expect run_command("{path} -a 1:1 -s {path}").exit_code == 0
+    :truck => expect run_command("{path} -t 0 -s {path}").exit_code == 0
+    :removal => remove_file(path)
+  }
+}
+
+fn has_first_arrival(path: Str) -> Bool { read_file(path) is some(text) and text.contains(" 0:1") }
+
+test "whichever step fails, and whatever then becomes of FILE, 2 means that nothing went in"
+    with scenarios {
+  (path, sequel, good_steps) = (each("bay", "other", "new"), each(Sequel.all), each(0..=8))
+  with_tool(() => {
+    write_file("bay", empty_bay)
+    advice = run_command("bay -a 0:1").stdout
+    var n = 1
+    loop {
+      for old_file in ["bay", "other"] { write_file(old_file, empty_bay) }
+      remove_file("new")
+      main_host().edit_disk(disk => { disk.failing_changes = [good_steps] })
+      started = start_command("bay -a 0:1 -s {path}")
+      was_seen = interrupt(n, () => {
+        if not has_first_arrival(path) { return false }
+        left = main_host().edit_disk(disk => replace(edit disk.failing_changes, []))
+        sequel.happen(path)
+        main_host().edit_disk(disk => { disk.failing_changes = left })
+        true
+      })
+
+      run = finish(started)
+      unmet = main_host().edit_disk(disk => replace(edit disk.failing_changes, []))
+      if good_steps == 8 { expect not unmet.is_empty() }  // So no step was left out.
+      went_in = was_seen == true or has_first_arrival(path)
+      match run.exit_code {
+        0 => expect went_in and run.stdout == advice
+        2 => expect not went_in and run.stdout == ""
+        else => expect is_in_doubt(run, advice, path)
+      }
+
+      if was_seen is none { break }  // The run had ended.
+      n += 1
+    }
+  })
+}
+
+test "a second error, as the run looks at FILE, doesn't hide a save that went in" with scenarios {
+  (path, first) = (each("bay", "other", "new"), each(0..=50))
+  with_tool(() => {
+    for second in 0..3 {
+      for old_file in ["bay", "other"] { write_file(old_file, empty_bay) }
+      remove_file("new")
+      main_host().edit_disk(disk => { disk.failing_calls = [first, second] })
+      run = run_command("bay -a 0:1 -s {path}")
+      main_host().edit_disk(disk => { disk.failing_calls = [] })
+      if first == 50 { expect run.exit_code == 0 }  // So no call was left out.
+      expect run.exit_code == 3 or run.exit_code == if has_first_arrival(path) { 0 } else { 2 }
+    }
   })
 }
