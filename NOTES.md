@@ -4,8 +4,8 @@
 - The ticket for `--save` doesn't say what to do with an arrival whose name is already in the bay.
   It's refused with exit code 1, since the saved file wouldn't be accepted (rule 6). That's so even
   without `--save`, or if the bay has no room: the advice would be for a container that's here.
-- A failing disk can report an error after the new FILE has taken the old one's place. Exit code 2
-  would then break rule 11, so the advice is printed, with a warning to check FILE and exit code 3.
+- Does rule 11 cover a stream, as in `--save /dev/stdout`? That's written directly, and not
+  replaced, so a write that stops partway leaves a part of the bay there, and can exit with 2.
 
 ## Rules that must always hold
 1. Only a top container is ever lifted, and no stack exceeds the height limit.
@@ -24,7 +24,7 @@
    container still in it.
 10. The stacks that `--save` writes are just those that the crane leaves by following the printed
     advice.
-11. A run that ends with exit code 1 or 2 leaves the file that `--save` names as it was.
+11. A run that ends with exit code 1 or 2 has put nothing into the file that `--save` names.
 12. No option is dropped in silence, and nor is a container on a `stack` line, unless it follows a
     lone `#`.
 13. Runs that name the same file as their bay and as FILE never undo each other's saves, however
@@ -76,6 +76,9 @@
 - The bay is saved before the advice is printed, so a run whose output is lost has still saved it.
 - If FILE is also named as the bay's file, and it changes while the advice is being worked out, the
   run saves and prints nothing, and exits with 2. Saving would undo the other change.
+- After a disk's error, a run exits with 2 only if it can tell that its save didn't go in: FILE is
+  still the very file that it set out to replace, or a new FILE hadn't been written in full.
+  Otherwise the save is in doubt, even if it turns out not to have gone in.
 - A refused truck ends the run with nothing printed for the trucks before it.
 - Fractions are exact. The decimals beside them are rounded half up, but a chance is never rounded
   to 0% or 100%. A number of lifts that can't happen has no row.

@@ -80,9 +80,9 @@ Only `--truck` can be repeated. Giving another option twice is wrong, even with 
 
 It exits with 1 if it refuses the bay, a truck or an arrival whose name is already in the bay, and
 with 2 for a wrong option or a file that can't be read or written. Either way it prints no advice,
-and leaves FILE as it was. It exits with 3 if the disk reports an error when FILE may already have
-been replaced. The advice is then printed, and you should check FILE. It exits with 101 if its
-output can't be written, which is after the bay has been saved.
+and has put nothing into FILE. It exits with 3 if the disk reports an error and the save has gone
+in, or the run can't tell whether it has. The advice is then printed, and you should check FILE. It
+exits with 101 if its output can't be written, which is after the bay has been saved.
 
 Most bays take milliseconds, and the slowest that we've found, which is the last in test/largest.sh,
 takes about 8 seconds and 330 MB. So does the slowest with `--idle`, which is `slowest` in
@@ -149,8 +149,9 @@ src/proofs/.
   is drawn again when it should be.
 - The saved file's text, that it reads back as the same bay, and that it goes to FILE. Over several
   runs on random bays, it's compared with a crane that knows only the printed lines.
-- A save that fails leaves FILE as it was and prints no advice, and a kill or a power cut leaves the
-  old bay or the new one. Each is tried at every file operation of a simulated disk.
+- A run that exits with 2 has put nothing into FILE and prints no advice, and a kill or a power cut
+  leaves the old bay or the new one. Each is tried at every file operation of a simulated disk. A
+  failed save is also tried with FILE saved again or removed before the run ends.
 - Runs that name the same file as their bay and as FILE never undo each other's saves. One that
   finds FILE changed exits with 2, and can be run again. That's tried with a run overtaken at every
   pair of its file operations, and with up to six runs at once.

@@ -1,9 +1,10 @@
 // Puts the bay that's left into the file that --save names.
 import file_changes { Snapshot }
+import file_details
 import io
 
-// A failing disk can report an error after the new file has taken the old one's place, and then
-// it's `in_doubt` whether the save will last.
+// A failing disk can report an error after the new file has taken the old one's place. A save is
+// `in_doubt` after any error that may have come so late.
 pub type Outcome = saved | in_doubt
 
 // Whether the bay's file is the one to be saved over. Looking up one path and then the other isn't
@@ -24,12 +25,19 @@ fn is_at(file: io.File, path: Path) -> Bool {
   io.stat(path) is some(found) and found.is_same_file(file.stat())
 }
 
-// If this fails, it has left the file as it was. `original` is what this run read from the same
+// If this fails, it has put nothing into the file. `original` is what this run read from the same
 // file, if it's the bay's own.
 pub fn save(path: Path, text: Str, original: [u8]?) -> Outcome {
+  if original is none and io.stat_no_follow(path) is none { return create_file(path, text) }
+
+  // Other runs can change the text at any time, so only the old file itself can show that a save
+  // didn't go in. One that can't be opened may still be saved over.
+  old_file: io.File? = file_details.open_regular_file(path) catch _ { none }
   replace_file(path, text, original) catch error {
-    if error.reason is :other and may_hold(path, text) { return :in_doubt }
-    fail error
+    if error.reason is not :other { fail error }  // Any other reason comes before the rename.
+    is_untouched = (old_file is some(file) and is_at(file, path)) catch _ { false }
+    if is_untouched { fail error }
+    return :in_doubt
   }
 
   :saved
@@ -44,10 +52,18 @@ fn replace_file(path: Path, text: Str, original: [u8]?) {
   }
 }
 
-fn may_hold(path: Path, text: Str) -> Bool {
-  contents = io.read(path, max_bytes: text.size) catch error {
-    return error.reason is not :missing | :too_large
+// With no old file to look for, this makes a save's two syncs itself, to know which of them failed.
+fn create_file(path: Path, text: Str) -> Outcome {
+  var is_written = false
+  file_changes.save_by_writer(path, durable: false, out => {
+    out.add(text)
+    out.sync()
+    is_written = true
+  }) catch error {
+    if is_written and error.reason is :other { return :in_doubt }
+    fail error
   }
 
-  contents == text.bytes
+  io.sync_parent(path) catch _ { return :in_doubt }
+  :saved
 }
