@@ -1597,3 +1597,14 @@ test "a second error, as the run looks at FILE, doesn't hide a save that went in
     }
   })
 }
+
+test "a name that holds a blank is refused, in an arrival and in a bay" with scenarios {
+  blank = each('\u{2800}', '\u{fff9}', '\u{fffa}', '\u{fffb}', '\u{1d159}')
+  with_tool(() => {
+    write_file("example.bay", example_bay)
+    expect is_wrong_option(run_command("example.bay -a A{blank}:1 -s example.bay"), "--arrival")
+    expect read_file("example.bay") == example_bay
+    expect run_command("", input: "height 2\nstack A:1 B:2\nstack\nstack A{blank}:1\n")
+      == refusal("line 4: a container's name has an invisible character, so type it again")
+  })
+}
