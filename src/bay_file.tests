@@ -116,8 +116,24 @@ test "nothing but a space of some kind lets a `#` stand alone" {
   }
 }
 
+// The characters that README.md calls invisible.
+fn is_listed(char: Char) -> Bool {
+  Int(char) is 0xad | 0x34f | 0x61c | 0x115f | 0x1160 | 0x17b4 | 0x17b5 | 0x180b..=0x180f
+    | 0x200b..=0x200f | 0x202a..=0x202e | 0x2060..=0x206f | 0x2800 | 0x3164 | 0xfe00..=0xfe0f
+    | 0xfeff | 0xffa0 | 0xfff0..=0xfffb | 0x1bca0..=0x1bca3 | 0x1d159 | 0x1d173..=0x1d17a
+    | 0xe0000..=0xe0fff
+}
+
 fn is_unseen(char: Char) -> Bool {
-  unicode.category(char).label is "Cc" | "Zs" | "Zl" | "Zp" or unicode.is_default_ignorable(char)
+  unicode.category(char).label is "Cc" | "Zs" | "Zl" | "Zp" or is_listed(char)
+}
+
+test "a name is refused for just the characters that are ruled out, in a file or by itself" {
+  for char in samples.chars_where(_ => true) {
+    is_allowed = not (is_unseen(char) or char is ':' | '#' or char.is_unsafe_to_print())
+    expect (parse_lone_container("A{char}B:1") is not none) == is_allowed
+    expect (parse("height 1\nstack A{char}B:1").size() catch _ { 0 }) == Int(is_allowed)
+  }
 }
 
 test "no character that can't be seen lets a container in twice" {
