@@ -6,6 +6,8 @@
   without `--save`, or if the bay has no room: the advice would be for a container that's here.
 - Does rule 11 cover a stream, as in `--save /dev/stdout`? That's written directly, and not
   replaced, so a write that stops partway leaves a part of the bay there, and can exit with 2.
+- Should more characters count as invisible? A few others can show as blanks, such as U+FFFC and the
+  Egyptian blanks U+13441 and U+13442. The ticket doesn't name them, so a name may still hold one.
 
 ## Rules that must always hold
 1. Only a top container is ever lifted, and no stack exceeds the height limit.
@@ -57,9 +59,9 @@
   highest number of lifts at which their odds differ. If the odds are the same too, it's the stack
   with the lower number.
 - A batch and the height limit are whole numbers from 1 up, and batches may skip numbers.
-- A container's name is unique in its bay, with capitals told apart. It has no space, `:`, `#`,
-  control character or invisible character. A letter such as Й is the same whether it's encoded as
-  one character or two, and a no-break space separates words like any other space.
+- A container's name is unique in its bay, with capitals told apart. A letter such as Й is the same
+  whether it's encoded as one character or two, and a no-break space separates words like any other
+  space.
 - Names may be in any alphabet, and look-alike letters of two alphabets, such as the Latin `A` and
   the Cyrillic `А`, are different.
 - A line of a bay's file ends at any of Unicode's line breaks, such as LF, CR LF or a lone CR.

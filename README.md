@@ -20,6 +20,15 @@ A `#` begins a comment. On a `stack` line, the first `#` has to stand alone, wit
 and a space or the line's end after it, so `stack #1 A:1` and `stack A:1 #note` are refused. All
 that follows a lone `#` is ignored, even if it looks like containers: `stack # 1 A:1 B:2` is empty.
 
+A name can't hold a space, `:`, `#`, a control character or an invisible character. Fonts differ, so
+just these count as invisible:
+- Unicode 17's default ignorable code points, such as the zero-width space. They are U+00AD, U+034F,
+  U+061C, U+115F, U+1160, U+17B4, U+17B5, U+180B to U+180F, U+200B to U+200F, U+202A to U+202E,
+  U+2060 to U+206F, U+3164, U+FE00 to U+FE0F, U+FEFF, U+FFA0, U+FFF0 to U+FFF8, U+1BCA0 to U+1BCA3,
+  U+1D173 to U+1D17A and U+E0000 to U+E0FFF.
+- The blank Braille pattern U+2800, the annotation marks U+FFF9 to U+FFFB, and the null notehead
+  U+1D159.
+
 `tmp/dig example.bay` prints:
 
     Bay of 6 containers, height limit 3
@@ -158,6 +167,8 @@ src/proofs/.
 - No container before a lone `#` is left out of the bay. That's tried on every short `stack` line of
   spaces, `#`s and words, and with each of Unicode's characters beside a `#`.
 - A second `--arrival`, `--idle` or `--save` is refused, in every spelling.
+- A name with an invisible character is refused, in a bay and in an arrival. That's tried with each
+  of Unicode's characters.
 - An arrival's name is refused if the file couldn't hold it, or if it's already in the bay.
 - No later truck sways the choice between two places with the same expected lifts. The code that
   serves a truck is told of no other, and the model has to make one choice for all the orders that

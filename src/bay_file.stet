@@ -74,7 +74,7 @@ fn Draft.add_stack(edit self, words: [Str]) {
   var stack = List<Container>()
   for word in words {
     container = parse_container(word) else fail Mistake.bad_container
-    if container.name.char_list().any(unicode.is_default_ignorable) { fail Mistake.invisible_char }
+    if container.name.char_list().any(is_invisible) { fail Mistake.invisible_char }
     if @names.has(container.name) { fail Mistake.repeated_name }
     if @names.size == max_containers { fail Mistake.too_many }
     @names.add(container.name)
@@ -90,10 +90,16 @@ fn parse_container(word: Str) -> Container? {
   Container { name: parse_name(name), batch: try Batch.of(try (try batch).to_int()) }
 }
 
+// Unicode's property leaves out the blank Braille pattern, the annotation marks and the null
+// notehead, which show as blanks too. README.md lists them all.
+fn is_invisible(char: Char) -> Bool {
+  unicode.is_default_ignorable(char) or char is '\u{2800}' | '\u{fff9}'..='\u{fffb}' | '\u{1d159}'
+}
+
 // Reads a NAME:BATCH that was typed by itself. It's none unless a bay's file could hold it.
 pub fn parse_lone_container(typed: Str) -> Container? {
   for char in typed.chars {
-    if char == '#' or char.is_space() or unicode.is_default_ignorable(char) { return none }
+    if char == '#' or char.is_space() or is_invisible(char) { return none }
   }
 
   parse_container(typed)
