@@ -1,9 +1,6 @@
 # Notes
 
 ## Open questions about the spec
-- The ticket for `--save` doesn't say what to do with an arrival whose name is already in the bay.
-  It's refused with exit code 1, since the saved file wouldn't be accepted (rule 6). That's so even
-  without `--save`, or if the bay has no room: the advice would be for a container that's here.
 - Does rule 11 cover a stream, as in `--save /dev/stdout`? That's written directly, and not
   replaced, so a write that stops partway leaves a part of the bay there, and can exit with 2.
 - Should more characters count as invisible? A few others can show as blanks, such as U+FFFC and the
@@ -73,9 +70,10 @@
   saved without it.
 - An arrival's name keeps the same rules as a name in the file, or it's a wrong option. It may be
   the name of a container that one of this run's trucks has taken.
+- An arrival whose name is still in the bay is refused with exit code 1, even without `--save`, or
+  if the bay has no room.
 - A saved file has the height limit and then each stack in order, with one space between words, LF
   after each line and no comments. A letter such as Й is saved as one character.
-- The bay is saved before the advice is printed, so a run whose output is lost has still saved it.
 - If FILE is also named as the bay's file, and it changes while the advice is being worked out, the
   run saves and prints nothing, and exits with 2. Saving would undo the other change.
 - After a disk's error, a run exits with 2 only if it can tell that its save didn't go in: FILE is

@@ -91,7 +91,16 @@ It exits with 1 if it refuses the bay, a truck or an arrival whose name is alrea
 with 2 for a wrong option or a file that can't be read or written. Either way it prints no advice,
 and has put nothing into FILE. It exits with 3 if the disk reports an error and the save has gone
 in, or the run can't tell whether it has. The advice is then printed, and you should check FILE. It
-exits with 101 if its output can't be written, which is after the bay has been saved.
+exits with 101 if its output can't be written.
+
+It has these limits:
+- A bay from standard input isn't protected from other runs. `tmp/dig --save bay < bay` replaces
+  whatever they have saved meanwhile, without warning.
+- A run whose output is lost has still saved, since the bay is saved before the advice is printed.
+- A save doesn't reach FILE's other hard links, which keep the old bay.
+- `-a=G:2` names the arrival `=G`. Write `-a G:2` or `--arrival=G:2`.
+- A stream such as `/dev/stdout` is written to and not replaced, so a failed save can leave a part
+  of the bay in it.
 
 Most bays take milliseconds, and the slowest that we've found, which is the last in test/largest.sh,
 takes about 8 seconds and 330 MB. So does the slowest with `--idle`, which is `slowest` in
@@ -137,7 +146,7 @@ Saving:
 - A run tries to save at most once, only with `--save`, and writes no file otherwise.
 - With `--save`, a run ends with 0 only if the save reported success. A run that ends with 1 or 2
   either didn't try to save, or the save reported failure. That FILE then holds the new bay after a
-  success, and is untouched after a failure, is only tested.
+  success, and has nothing of this run's after a failure, is only tested.
 
 Apart from the idle moves, a plan here moves a box only when it's above the container whose truck is
 waiting. A crane that tidies again later can sometimes take fewer lifts. "The fewest" is defined in
