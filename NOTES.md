@@ -76,9 +76,9 @@
   after each line and no comments. A letter such as Й is saved as one character.
 - If FILE is also named as the bay's file, and it changes while the advice is being worked out, the
   run saves and prints nothing, and exits with 2. Saving would undo the other change.
-- After a disk's error, a run exits with 2 only if it can tell that its save didn't go in: FILE is
-  still the very file that it set out to replace, or a new FILE hadn't been written in full.
-  Otherwise the save is in doubt, even if it turns out not to have gone in.
+- A save that fails with a plain reason, such as a full disk, exits with 2. After any other error
+  from the disk, it does so only if FILE is still the very file that it set out to replace, or a new
+  FILE hadn't been written in full. Otherwise it's in doubt, even if it didn't go in.
 - A refused truck ends the run with nothing printed for the trucks before it.
 - Fractions are exact. The decimals beside them are rounded half up, but a chance is never rounded
   to 0% or 100%. A number of lifts that can't happen has no row.
