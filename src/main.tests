@@ -1452,6 +1452,7 @@ fn expect_no_save_lost(runs: [CommandResult]) {
 
 test "no save is undone, wherever a run is overtaken twice and however it names the bay"
     with scenarios {
+  run_as_written()  // Shorter tests cover the same code with damaged inputs.
   (path, first) = (each("bay", "link", "BAY"), each(1..=30))
   with_tool(() => {
     main_host().edit_disk(disk => {
