@@ -1,5 +1,6 @@
 // A slow, plain version of the rules for idle moves, which uses none of the program's code. It
-// lists every plan, and sorts them by the ticket's four rules.
+// lists every plan, and sorts them by their expected lifts, then by their number of moves, then by
+// their worst case, and last by the numbers of their stacks.
 import ./model { Layout }
 import ./plain_search { PlainSearch }
 
