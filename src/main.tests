@@ -1,21 +1,15 @@
 // These tests run the real main on a simulated machine.
-import file_details
 import random
-import sim
-import tasks
 import unicode
-import server/scenarios {
-  CommandResult, HostProcess, check_all_or_nothing, check_concurrent, main_host, read_file,
-  run_command, remove_file, start_command, write_file,
-}
-import ./plain_search { PlainSearch, best_of }
+import server/scenarios { CommandResult, read_file, run_command, write_file }
 import ./model
 import ./plain_idle
+import ./plain_search { PlainSearch, best_of }
 import ./samples
 
-const small_bay = "height 3\nstack A:1 B:2 C:1\nstack D:1 E:3\nstack F:2\n"
+pub const small_bay = "height 3\nstack A:1 B:2 C:1\nstack D:1 E:3\nstack F:2\n"
 
-fn with_tool(scene: fn()) {
+pub fn with_tool(scene: fn()) {
   scenarios.run(main, autostart: false, files: [("bay", small_bay)], scene)
 }
 
@@ -1225,51 +1219,6 @@ test "run after run, the saved bay is what the printed advice leaves" (seed: u64
   })
 }
 
-test "of two runs that save over the bay at once, neither undoes the other" with scenarios {
-  (first, second) = each(("-t C", "-a G:2"), ("-a G:2", "-t C"), ("-a G:2", "-a H:1"))
-  with_tool(() => check_concurrent("bay {first} -s bay", "bay {second} -s ./bay", busy: [
-    "changed",
-  ]))
-}
-
-test "a run that reads the bay during a save gets the old one or the new one" with scenarios {
-  with_tool(() => check_concurrent("bay -t A -s bay", "bay"))
-}
-
-test "after a kill, a power cut or a disk's fault, the bay is the old or the new" with scenarios {
-  with_tool(() => check_all_or_nothing("bay -t A -a G:2 -s {each("bay", "new")}"))
-}
-
-test "whatever fails, exit code 2 means that nothing was saved or printed" with scenarios {
-  path = each("bay", "other", "new")
-  with_tool(() => {
-    write_file("other", "height 1\nstack\n")
-    before = read_file(path)
-    advice = run_command("bay -t C").stdout
-    after = small_bay.replace(" C:1", "")
-    run = simulate(() => run_command("bay -t C -s {path}"))
-    match run.exit_code {
-      0 => expect run.stdout == advice and read_file(path) == after
-      2 => expect run.stdout == "" and read_file(path) == before
-      3 => expect run.stdout == advice and run.stderr.contains("check {path}")
-      else =>
-        expect run.exit_code == 137 and (read_file(path) == before or read_file(path) == after)
-    }
-  })
-}
-
-test "the advice is printed just when a failing disk has let the new file in" with scenarios {
-  (path, good_syncs) = (each("bay", "new"), each(0, 1))
-  with_tool(() => {
-    before = read_file(path)
-    advice = run_command("bay -t C").stdout
-    main_host().edit_disk(disk => { disk.syncs_before_failure = good_syncs })
-    run = run_command("bay -t C -s {path}")
-    expect (run.exit_code, run.stdout, read_file(path))
-      == if good_syncs == 0 { (2, "", before) } else { (3, advice, small_bay.replace(" C:1", "")) }
-  })
-}
-
 fn is_wrong_option(run: CommandResult, option: Str) -> Bool {
   run.exit_code == 2 and run.stdout == "" and run.stderr.contains(option)
 }
@@ -1385,217 +1334,6 @@ test "a lone `#` begins a comment, and so does any `#` on another line" with sce
     """
   with_tool(() => {
     expect run_command("", input: input) == CommandResult { stdout: expected }
-  })
-}
-
-// Holds up the run that's under way for a second, just before its nth file operation from now, and
-// calls `meanwhile`. Returns none if the run ends first.
-fn interrupt<T: Owned>(n: Int, meanwhile: concurrent fn() -> T) -> T? {
-  // Both sides end at the same moment, so the run can be interrupted again before it goes on.
-  end = Clock.monotonic() + 1s
-  (_, outcome) = sim.pause_at_file_operation(
-    n,
-    1m,
-    () => sim.sleep(1s),
-    _ => {
-      done = meanwhile()
-      sim.sleep(max(end - Clock.monotonic(), 0s))
-      done
-    },
-  )
-  outcome
-}
-
-fn finish(run: HostProcess) -> CommandResult {
-  exit_code = run.wait_for_exit(1m) else panic("the run hangs")
-  CommandResult { exit_code, stdout: run.stdout(), stderr: run.stderr() }
-}
-
-test "a slow run doesn't undo a save, though another came just as it started" with scenarios {
-  with_tool(() => {
-    var gave_way = false
-    for n in 1..=10 {
-      write_file("bay", small_bay)
-      started = start_command("bay -t C -s bay")
-      expect interrupt(2, () => run_command("bay -s bay"))?.exit_code == 0
-      third =
-        interrupt(n, () => run_command("bay -t D -a L:4 -s bay")) else panic("it's still going")
-      slow = finish(started)
-      saved = read_file("bay") else panic("it's there")
-      expect saved.contains("L:4") == (third.exit_code == 0)
-      expect saved.contains("D:1") == (third.exit_code != 0)
-      if saved.contains("C:1") {
-        expect slow.exit_code == 2 and slow.stdout == "" and slow.stderr.contains("changed")
-        gave_way = true
-      }
-    }
-
-    expect gave_way
-  })
-}
-
-const empty_bay = "height 1\nstack\nstack\nstack\nstack\nstack\nstack\n"
-
-// Each run has tried to take in a container of its own, and the first run's is 0.
-fn expect_no_save_lost(runs: [CommandResult]) {
-  saved = read_file("bay") else panic("it's there")
-  for name, run in runs {
-    if saved.contains(" {name}:1") {
-      expect run.exit_code == 0
-    } else {
-      expect run.exit_code == 2 and run.stdout == "" and run.stderr.contains("changed")
-    }
-  }
-
-  expect runs.any(run => run.exit_code == 0)
-}
-
-test "no save is undone, wherever a run is overtaken twice and however it names the bay"
-    with scenarios {
-  run_as_written()  // Shorter tests cover the same code with damaged inputs.
-  (path, first) = (each("bay", "link", "BAY"), each(1..=30))
-  with_tool(() => {
-    main_host().edit_disk(disk => {
-      disk.ignores_case = true
-      with Fs, Disk, FileInfo, FileControl = edit disk { file_details.make_symlink("bay", "link") }
-    })
-
-    var second = 1
-    loop {
-      write_file("bay", empty_bay)
-      started = start_command("bay -a 0:1 -s {path}")
-      others = [
-        interrupt(first, () => run_command("bay -a 1:1 -s bay")),
-        interrupt(second, () => run_command("bay -a 2:1 -s bay")),
-      ].filter_map(run => run)
-      if first == 30 { expect others.is_empty() }  // So no operation was left out.
-      expect_no_save_lost([finish(started)] + others)
-      if others.size < 2 { break }  // The run had ended.
-      second += 1
-    }
-  })
-}
-
-test "no save is undone, however many runs go at once" (seed: u64) with scenarios {
-  var rng = random.new(seed)
-  starts = List.filled_by(3 + rng.below(4), name => (name, Duration.from_ms(rng.below(60))))
-  with_tool(() => {
-    write_file("bay", empty_bay)
-    expect_no_save_lost(simulate(only: [], () => tasks.map(starts, ((name, delay)) => {
-      sim.sleep(delay)
-      run_command("bay -a {name}:1 -s bay")
-    })))
-  })
-}
-
-test "a run that saves to another file doesn't give way to changes" with scenarios {
-  n = each(1..=30)
-  with_tool(() => {
-    write_file("bay", empty_bay)
-    write_file("other", empty_bay)
-    started = start_command("bay -a 0:1 -s other")
-    overtaken = interrupt(n, () => {
-      write_file("other", small_bay)
-      run_command("bay -a 1:1 -s bay")
-    })
-
-    if n == 30 { expect overtaken is none }
-    expect finish(started).exit_code == 0
-  })
-}
-
-fn is_in_doubt(run: CommandResult, advice: Str, path: Str) -> Bool {
-  run.exit_code == 3 and run.stdout == advice and run.stderr.contains("check {path}")
-}
-
-test "a save that went in ends with 3 on a disk's error, though another run follows it"
-    with scenarios {
-  with_tool(() => {
-    advice = run_command("bay -i 3 -a G:2").stdout
-    var followed = 0
-    for n in 1..=30 {
-      write_file("bay", small_bay)
-      main_host().edit_disk(disk => { disk.syncs_before_failure = 1 })
-      started = start_command("bay -i 3 -a G:2 -s bay")
-      other = interrupt(n, () => {
-        if read_file("bay") == small_bay { return none }
-        main_host().edit_disk(disk => { disk.syncs_before_failure = 2 })  // Just its own two work.
-        some(run_command("bay -t C -s bay"))
-      })
-
-      expect is_in_doubt(finish(started), advice, "bay")
-      if other is some(some(run)) {
-        expect run.exit_code == 0
-        expect read_file("bay") == "height 3\nstack G:2\nstack D:1 E:3\nstack F:2 B:2 A:1\n"
-        followed += 1
-      }
-    }
-
-    expect followed > 0
-  })
-}
-
-// What can become of FILE once container 0 is in it. Its truck leaves just the text that was there.
-type Sequel = arrival | truck | removal
-
-fn Sequel.happen(self, path: Str) {
-  match self {
-    :arrival => expect run_command("{path} -a 1:1 -s {path}").exit_code == 0
-    :truck => expect run_command("{path} -t 0 -s {path}").exit_code == 0
-    :removal => remove_file(path)
-  }
-}
-
-fn has_first_arrival(path: Str) -> Bool { read_file(path) is some(text) and text.contains(" 0:1") }
-
-test "whichever step fails, and whatever then becomes of FILE, 2 means that nothing went in"
-    with scenarios {
-  (path, sequel, good_steps) = (each("bay", "other", "new"), each(Sequel.all), each(0..=8))
-  with_tool(() => {
-    write_file("bay", empty_bay)
-    advice = run_command("bay -a 0:1").stdout
-    var n = 1
-    loop {
-      for old_file in ["bay", "other"] { write_file(old_file, empty_bay) }
-      remove_file("new")
-      main_host().edit_disk(disk => { disk.failing_changes = [good_steps] })
-      started = start_command("bay -a 0:1 -s {path}")
-      was_seen = interrupt(n, () => {
-        if not has_first_arrival(path) { return false }
-        left = main_host().edit_disk(disk => replace(edit disk.failing_changes, []))
-        sequel.happen(path)
-        main_host().edit_disk(disk => { disk.failing_changes = left })
-        true
-      })
-
-      run = finish(started)
-      unmet = main_host().edit_disk(disk => replace(edit disk.failing_changes, []))
-      if good_steps == 8 { expect not unmet.is_empty() }  // So no step was left out.
-      went_in = was_seen == true or has_first_arrival(path)
-      match run.exit_code {
-        0 => expect went_in and run.stdout == advice
-        2 => expect not went_in and run.stdout == ""
-        else => expect is_in_doubt(run, advice, path)
-      }
-
-      if was_seen is none { break }  // The run had ended.
-      n += 1
-    }
-  })
-}
-
-test "a second error, as the run looks at FILE, doesn't hide a save that went in" with scenarios {
-  (path, first) = (each("bay", "other", "new"), each(0..=50))
-  with_tool(() => {
-    for second in 0..3 {
-      for old_file in ["bay", "other"] { write_file(old_file, empty_bay) }
-      remove_file("new")
-      main_host().edit_disk(disk => { disk.failing_calls = [first, second] })
-      run = run_command("bay -a 0:1 -s {path}")
-      main_host().edit_disk(disk => { disk.failing_calls = [] })
-      if first == 50 { expect run.exit_code == 0 }  // So no call was left out.
-      expect run.exit_code == 3 or run.exit_code == if has_first_arrival(path) { 0 } else { 2 }
-    }
   })
 }
 

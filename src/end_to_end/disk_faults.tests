@@ -1,0 +1,136 @@
+// What a save leaves, and how the run ends, when the disk fails.
+import server/scenarios {
+  CommandResult, check_all_or_nothing, main_host, read_file, remove_file, run_command,
+  start_command, write_file,
+}
+import ../main { small_bay, with_tool }
+import ./interruptions { empty_bay, finish, interrupt }
+
+fn is_in_doubt(run: CommandResult, advice: Str, path: Str) -> Bool {
+  run.exit_code == 3 and run.stdout == advice and run.stderr.contains("check {path}")
+}
+
+// What can become of FILE once container 0 is in it. Its truck leaves just the text that was there.
+type Sequel = arrival | truck | removal
+
+fn Sequel.happen(self, path: Str) {
+  match self {
+    :arrival => expect run_command("{path} -a 1:1 -s {path}").exit_code == 0
+    :truck => expect run_command("{path} -t 0 -s {path}").exit_code == 0
+    :removal => remove_file(path)
+  }
+}
+
+fn has_first_arrival(path: Str) -> Bool { read_file(path) is some(text) and text.contains(" 0:1") }
+
+test "after a kill, a power cut or a disk's fault, the bay is the old or the new" with scenarios {
+  with_tool(() => check_all_or_nothing("bay -t A -a G:2 -s {each("bay", "new")}"))
+}
+
+test "whatever fails, exit code 2 means that nothing was saved or printed" with scenarios {
+  path = each("bay", "other", "new")
+  with_tool(() => {
+    write_file("other", "height 1\nstack\n")
+    before = read_file(path)
+    advice = run_command("bay -t C").stdout
+    after = small_bay.replace(" C:1", "")
+    run = simulate(() => run_command("bay -t C -s {path}"))
+    match run.exit_code {
+      0 => expect run.stdout == advice and read_file(path) == after
+      2 => expect run.stdout == "" and read_file(path) == before
+      3 => expect run.stdout == advice and run.stderr.contains("check {path}")
+      else =>
+        expect run.exit_code == 137 and (read_file(path) == before or read_file(path) == after)
+    }
+  })
+}
+
+test "the advice is printed just when a failing disk has let the new file in" with scenarios {
+  (path, good_syncs) = (each("bay", "new"), each(0, 1))
+  with_tool(() => {
+    before = read_file(path)
+    advice = run_command("bay -t C").stdout
+    main_host().edit_disk(disk => { disk.syncs_before_failure = good_syncs })
+    run = run_command("bay -t C -s {path}")
+    expect (run.exit_code, run.stdout, read_file(path))
+      == if good_syncs == 0 { (2, "", before) } else { (3, advice, small_bay.replace(" C:1", "")) }
+  })
+}
+
+test "a save that went in ends with 3 on a disk's error, though another run follows it"
+    with scenarios {
+  with_tool(() => {
+    advice = run_command("bay -i 3 -a G:2").stdout
+    var followed = 0
+    for n in 1..=30 {
+      write_file("bay", small_bay)
+      main_host().edit_disk(disk => { disk.syncs_before_failure = 1 })
+      started = start_command("bay -i 3 -a G:2 -s bay")
+      other = interrupt(n, () => {
+        if read_file("bay") == small_bay { return none }
+        main_host().edit_disk(disk => { disk.syncs_before_failure = 2 })  // Just its own two work.
+        some(run_command("bay -t C -s bay"))
+      })
+
+      expect is_in_doubt(finish(started), advice, "bay")
+      if other is some(some(run)) {
+        expect run.exit_code == 0
+        expect read_file("bay") == "height 3\nstack G:2\nstack D:1 E:3\nstack F:2 B:2 A:1\n"
+        followed += 1
+      }
+    }
+
+    expect followed > 0
+  })
+}
+
+test "whichever step fails, and whatever then becomes of FILE, 2 means that nothing went in"
+    with scenarios {
+  (path, sequel, good_steps) = (each("bay", "other", "new"), each(Sequel.all), each(0..=8))
+  with_tool(() => {
+    write_file("bay", empty_bay)
+    advice = run_command("bay -a 0:1").stdout
+    var n = 1
+    loop {
+      for old_file in ["bay", "other"] { write_file(old_file, empty_bay) }
+      remove_file("new")
+      main_host().edit_disk(disk => { disk.failing_changes = [good_steps] })
+      started = start_command("bay -a 0:1 -s {path}")
+      was_seen = interrupt(n, () => {
+        if not has_first_arrival(path) { return false }
+        left = main_host().edit_disk(disk => replace(edit disk.failing_changes, []))
+        sequel.happen(path)
+        main_host().edit_disk(disk => { disk.failing_changes = left })
+        true
+      })
+
+      run = finish(started)
+      unmet = main_host().edit_disk(disk => replace(edit disk.failing_changes, []))
+      if good_steps == 8 { expect not unmet.is_empty() }  // So no step was left out.
+      went_in = was_seen == true or has_first_arrival(path)
+      match run.exit_code {
+        0 => expect went_in and run.stdout == advice
+        2 => expect not went_in and run.stdout == ""
+        else => expect is_in_doubt(run, advice, path)
+      }
+
+      if was_seen is none { break }  // The run had ended.
+      n += 1
+    }
+  })
+}
+
+test "a second error, as the run looks at FILE, doesn't hide a save that went in" with scenarios {
+  (path, first) = (each("bay", "other", "new"), each(0..=50))
+  with_tool(() => {
+    for second in 0..3 {
+      for old_file in ["bay", "other"] { write_file(old_file, empty_bay) }
+      remove_file("new")
+      main_host().edit_disk(disk => { disk.failing_calls = [first, second] })
+      run = run_command("bay -a 0:1 -s {path}")
+      main_host().edit_disk(disk => { disk.failing_calls = [] })
+      if first == 50 { expect run.exit_code == 0 }  // So no call was left out.
+      expect run.exit_code == 3 or run.exit_code == if has_first_arrival(path) { 0 } else { 2 }
+    }
+  })
+}
