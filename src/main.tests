@@ -1,7 +1,6 @@
 // These tests run the real main on a simulated machine.
 import random
-import unicode
-import server/scenarios { CommandResult, read_file, run_command, write_file }
+import server/scenarios { CommandResult, run_command }
 import ./model
 import ./plain_idle
 import ./plain_search { PlainSearch, best_of }
@@ -11,6 +10,11 @@ pub const small_bay = "height 3\nstack A:1 B:2 C:1\nstack D:1 E:3\nstack F:2\n"
 
 pub fn with_tool(scene: fn()) {
   scenarios.run(main, autostart: false, files: [("bay", small_bay)], scene)
+}
+
+// What a run would print, for the tests that try too many bays to start a run for each.
+pub fn printed(text: Str, trucks: [Text], coming: Arrival?) -> Text {
+  answer(text, trucks, coming).text
 }
 
 pub fn refusal(message: Str) -> CommandResult {
@@ -46,22 +50,6 @@ test "the bay and its odds are printed, from a file or from standard input" with
   with_tool(() => {
     expect run_command("bay") == CommandResult { stdout: expected }
     expect run_command("", input: small_bay) == run_command("bay")
-  })
-}
-
-test "a bad bay is refused with its reason" with scenarios {
-  with_tool(() => {
-    expect run_command("", input: "height 2\nstack A:1\nstack A:2")
-      == refusal("line 3: two containers have the same name")
-    expect run_command("", input: "stack")
-      == refusal("the bay needs a height limit, such as `height 4`")
-    expect run_command("", input: "height 1\nstack A:1 B:1")
-      == refusal("stack 1 is above the height limit")
-    expect run_command("", input: "height 2\nstack A:1 B:1") == refusal(
-      "the bay is too full: if A is called first in batch 1, there's no room for the boxes above it"
-    )
-    expect run_command("x")
-      == CommandResult { exit_code: 2, stderr: "dig: \"x\": no such file or folder\n" }
   })
 }
 
@@ -135,7 +123,7 @@ test "trucks are served in order, and the odds are for what's left" with scenari
   })
 }
 
-const bay_of_eleven = """
+pub const bay_of_eleven = """
   height 4
   stack A:1 B:2 C:3
   stack D:2 E:1 F:3
@@ -300,60 +288,6 @@ test "a bay of eleven that's too full is refused, even for a truck that would cl
   })
 }
 
-test "the Latin A isn't the Cyrillic one" with scenarios {
-  with_tool(() => {
-    expect run_command("--truck A", input: "height 2\nstack \u{410}:1\nstack B:1\n")
-      == refusal("A isn't in the bay")
-  })
-}
-
-test "names that differ in their capitals are different containers" with scenarios {
-  with_tool(() => {
-    input = "height 2\nstack a:1\nstack A:1"
-    expect run_command("-t A", input: input).stdout.contains("load A from stack 2")
-    expect run_command("-t A -t A", input: input) == refusal("A isn't in the bay")
-  })
-}
-
-test "a no-break space isn't part of a name" with scenarios {
-  with_tool(() => {
-    expect run_command("-t B", input: "height 3\nstack A:1 \u{a0}B:1\nstack").stdout
-      .contains("load B from stack 1")
-    expect run_command("", input: "height 3\nstack A:1 \u{a0}A:2\nstack")
-      == refusal("line 2: two containers have the same name")
-  })
-}
-
-test "a name with a zero-width space is refused" with scenarios {
-  with_tool(() => {
-    expect run_command("", input: "height 3\nstack A:1 \u{200b}A:2\nstack")
-      == refusal("line 2: a container's name has an invisible character, so type it again")
-  })
-}
-
-test "Й is the same name as one character or as two" with scenarios {
-  with_tool(() => {
-    (in_bay, on_truck) = each(("И\u{306}", "Й"), ("Й", "И\u{306}"))
-    expect run_command("-t {on_truck}", input: "height 1\nstack {in_bay}:1").stdout
-      .contains("load Й from stack 1")
-  })
-}
-
-test "every letter that has two encodings is one name, in the bay and on a truck" {
-  for char in samples.chars_where(unicode.is_letter) {
-    whole = "{char}"
-    parts = unicode.nfd(whole)
-    if whole == parts { continue }
-    for (one, other) in [(whole, parts), (parts, whole)] {
-      expect answer("height 1\nstack {one}:1", [other], none).text.contains("Bay of 0 containers")
-      expect answer("height 1\nstack {one}:1\nstack {other}:1", [], none) fails ParseError.at_line(
-        3,
-        :repeated_name,
-      )
-    }
-  }
-}
-
 test "the moves for a truck are the same whichever truck comes next" with scenarios {
   with_tool(() => {
     (first_truck, some(_)) =
@@ -482,7 +416,7 @@ fn advice_in(output: Str) -> (Int, Str)? {
 }
 
 fn output_for(height: Int, stacks: [List<Container>], batch: Int) -> Text {
-  answer(samples.text_of(height, stacks), [], Arrival { batch }).text
+  printed(samples.text_of(height, stacks), [], Arrival { batch })
 }
 
 // Puts an arrival where it's advised to go, and expects a new run to print the promised odds.
@@ -691,14 +625,6 @@ test "of two idle plans with as many moves and expected lifts, the milder worst 
     """
   with_tool(() => {
     expect run_command("--idle 2", input: input) == CommandResult { stdout: expected }
-  })
-}
-
-test "the idle moves allowed are a whole number from 1 to 5" with scenarios {
-  with_tool(() => {
-    refused = run_command("bay {each("--idle", "-i")} {each("6", "0", "-1", "1.5", "two", "")}")
-    expect refused.exit_code == 2 and refused.stdout == "" and refused.stderr.contains("--idle")
-    expect run_command("bay -i 1").stdout.contains("Idle crane: 1 move\n")
   })
 }
 
@@ -932,168 +858,10 @@ test "the printed idle moves, and all that follows, are the model's" (seed: u64)
   })
 }
 
-test "an arrival's name doesn't change what's printed" with scenarios {
-  (options, input) = each(("", small_bay), ("-t C -i 2", small_bay), ("", bay_of_eleven))
-  with_tool(() => {
-    unnamed = run_command("{options} --arrival 2", input: input)
-    expect unnamed.exit_code == 0
-    expect run_command("{options} -a {each("Z:2", "a:2", "7:2", "Ж-7:+02", "+2")}", input: input)
-      == unnamed
-  })
-}
-
-test "an arrival that a bay's file couldn't hold is a wrong option" with scenarios {
-  typed = each("", "G", "G:", ":2", "G:0", "G:x", "G:1:2", "G H:2", " G:2", "G#:2", "G\u{200b}:2")
-  with_tool(() => {
-    refused = run_command("bay --arrival '{typed}'")
-    expect refused.exit_code == 2 and refused.stdout == ""
-    expect refused.stderr.contains("--arrival must be BATCH or NAME:BATCH")
-  })
-}
-
-fn name_taken(name: Str) -> CommandResult {
-  refusal("{name} is already in the bay, and the arrival can't have the same name")
-}
-
-test "an arrival can't have the name of a container that's still in the bay" with scenarios {
-  with_tool(() => {
-    expect run_command("bay -a C:3") == name_taken("C")
-    expect run_command("bay -t C -a E:3") == name_taken("E")
-    expect run_command("bay -t C -a C:3") == run_command("bay -t C -a 3")
-    expect run_command("-a K:2", input: bay_of_eleven) == name_taken("K")
-    expect run_command("-a И\u{306}:1", input: "height 2\nstack Й:2") == name_taken("Й")
-  })
-}
-
 pub const example_bay = "# Each stack is listed from the ground up, as NAME:BATCH. "
   + "Lower batches leave first.\n"
   + small_bay
 
-fn is_wrong_option(run: CommandResult, option: Str) -> Bool {
+pub fn is_wrong_option(run: CommandResult, option: Str) -> Bool {
   run.exit_code == 2 and run.stdout == "" and run.stderr.contains(option)
-}
-
-test "a second arrival or a second file to save is a wrong option" with scenarios {
-  (options, repeated) = each(
-    ("-a G:1 -a H:2 -s example.bay", "--arrival"),
-    ("-t C -s backup.bay --save example.bay", "--save"),
-  )
-  with_tool(() => {
-    write_file("example.bay", example_bay)
-    expect is_wrong_option(run_command("example.bay {options}"), repeated)
-    expect read_file("example.bay") == example_bay and read_file("backup.bay") is none
-  })
-}
-
-test "a truck can be given again, in either spelling" with scenarios {
-  rest = """
-    Truck for C: 0 extra lifts
-      load C from stack 1
-
-    Truck for D: 1 extra lift
-      move E from stack 2 to stack 1
-      load D from stack 2
-
-    Bay of 4 containers, height limit 3
-
-    tier 3  E:3  .  .
-    tier 2  B:2  .  .
-    tier 1  A:1  .  F:2
-    stack   1    2  3
-
-    Expected extra lifts: 2, over 2 pickup orders
-
-    extra lifts  odds  percent
-              2     1  100.00%  ########################################
-
-    Next arrival
-
-    its batch   best stack  expected extra lifts
-    1                    3  2
-    2                    3  5/2 (2.500)
-    3                    2  5/2 (2.500)
-    4 or later           2  2
-
-    """
-  with_tool(() => {
-    (drawing, _) = run_command("bay").stdout.cut_text("Expected")
-    expect run_command("bay -t C --truck D") == CommandResult { stdout: drawing + rest }
-  })
-}
-
-fn spellings(short: Str, long: Str, value: Str) -> List<Text> {
-  ["{short} {value}", "{short}{value}", "{long} {value}", "{long}={value}"]
-}
-
-test "no other option can be given twice, however it's spelled" with scenarios {
-  (short, long, value, other) = each(
-    ("-a", "--arrival", "G:1", "H:2"),
-    ("-i", "--idle", "1", "2"),
-    ("-s", "--save", "bay", "new"),
-  )
-  with_tool(() => {
-    for first in spellings(short, long, value) {
-      for second in spellings(short, long, value) + spellings(short, long, other) {
-        expect is_wrong_option(run_command("{first} bay -t C {second}"), long)
-      }
-    }
-
-    expect read_file("bay") == small_bay and read_file("new") is none
-  })
-}
-
-const comment_help =
-  "a `#` on a `stack` line must stand alone to begin a comment, as in `stack A:1 # note`"
-
-test "a `#` that would hide containers is refused" with scenarios {
-  yard = "height 3\nstack #1 A:1 B:2\nstack #2 C:1\nstack #3\n"
-  with_tool(() => {
-    write_file("yard.bay", yard)
-    expect run_command("yard.bay --save yard.bay") == refusal("line 2: {comment_help}")
-    expect read_file("yard.bay") == yard
-    expect run_command("", input: "height 3\nstack A:1 B:2 # by the gate\nstack D:1#2 E:2\nstack\n")
-      == refusal("line 3: {comment_help}")
-    for line in ["stack A:1 #note", "stack# note"] {
-      expect run_command("", input: "height 3\n{line}") == refusal("line 2: {comment_help}")
-    }
-  })
-}
-
-test "a lone `#` begins a comment, and so does any `#` on another line" with scenarios {
-  input = "#yard 4\nheight 3#limit\nstack A:1 B:2 # was #4471:2\nstack #\n#stack Z:1\n"
-    + "stack C:1 D:2\t#\tE:3 is due\n"
-  expected = """
-    Bay of 4 containers, height limit 3
-
-    tier 2  B:2  .  D:2
-    tier 1  A:1  .  C:1
-    stack   1    2  3
-
-    Expected extra lifts: 2, over 4 pickup orders
-
-    extra lifts  odds  percent
-              2     1  100.00%  ########################################
-
-    Next arrival
-
-    its batch   best stack  expected extra lifts
-    1                    2  8/3 (2.667)
-    2                    2  5/2 (2.500)
-    3 or later           2  2
-
-    """
-  with_tool(() => {
-    expect run_command("", input: input) == CommandResult { stdout: expected }
-  })
-}
-
-test "a name that holds a blank is refused, in an arrival and in a bay" with scenarios {
-  blank = each('\u{2800}', '\u{fff9}', '\u{fffa}', '\u{fffb}', '\u{1d159}')
-  with_tool(() => {
-    write_file("example.bay", example_bay)
-    expect is_wrong_option(run_command("example.bay -a A{blank}:1 -s example.bay"), "--arrival")
-    expect read_file("example.bay") == example_bay
-    expect run_command("", input: "height 2\nstack A:1 B:2\nstack\nstack A{blank}:1\n")
-      == refusal("line 4: a container's name has an invisible character, so type it again")
-  })
 }

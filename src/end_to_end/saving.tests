@@ -1,7 +1,7 @@
 // What --save writes, and when it writes nothing.
 import random
 import server/scenarios { CommandResult, read_file, run_command, write_file }
-import ../main { example_bay, no_twelfth, refusal, small_bay, with_tool }
+import ../main { example_bay, no_twelfth, printed, refusal, small_bay, with_tool }
 import ../samples
 
 // A crane that knows only what's printed. Its containers are spelled as in a file.
