@@ -41,6 +41,17 @@ pub const odds_of_eleven = """
 
 pub const no_twelfth = "use another bay (this one already has 11 containers)"
 
+pub const guide_of_eleven = """
+  Next arrival
+
+  its batch   best stack  expected extra lifts
+  1                 none  {no_twelfth}
+  2                 none  {no_twelfth}
+  3                 none  {no_twelfth}
+  4 or later        none  {no_twelfth}
+
+  """
+
 pub fn with_tool(scene: fn()) {
   scenarios.run(main, autostart: false, files: [("bay", small_bay)], scene)
 }

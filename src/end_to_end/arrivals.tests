@@ -3,7 +3,7 @@ import random
 import server/scenarios { run_command }
 import ../arrival { Arrival }
 import ../bay { Container }
-import ../main { printed, with_tool }
+import ../main { is_wrong_option, printed, with_tool }
 import ../samples
 
 // The advised stack and the odds with the arrival on it, or none if it's turned away.
@@ -49,7 +49,7 @@ test "the stacks are compared for an arrival" with scenarios {
     """
   with_tool(() => {
     expect run_command("bay --arrival 2").stdout.ends_with(advice)
-    expect run_command("bay --arrival 0").exit_code == 2
+    expect is_wrong_option(run_command("bay --arrival 0"), "--arrival")
   })
 }
 

@@ -38,7 +38,7 @@ test "whatever fails, exit code 2 means that nothing was saved or printed" with 
     match run.exit_code {
       0 => expect run.stdout == advice and read_file(path) == after
       2 => expect run.stdout == "" and read_file(path) == before
-      3 => expect run.stdout == advice and run.stderr.contains("check {path}")
+      3 => expect is_in_doubt(run, advice, path)
       else =>
         expect run.exit_code == 137 and (read_file(path) == before or read_file(path) == after)
     }
@@ -52,8 +52,11 @@ test "the advice is printed just when a failing disk has let the new file in" wi
     advice = run_command("bay -t C").stdout
     main_host().edit_disk(disk => { disk.syncs_before_failure = good_syncs })
     run = run_command("bay -t C -s {path}")
-    expect (run.exit_code, run.stdout, read_file(path))
-      == if good_syncs == 0 { (2, "", before) } else { (3, advice, small_bay.replace(" C:1", "")) }
+    if good_syncs == 0 {
+      expect run.exit_code == 2 and run.stdout == "" and read_file(path) == before
+    } else {
+      expect is_in_doubt(run, advice, path) and read_file(path) == small_bay.replace(" C:1", "")
+    }
   })
 }
 

@@ -1,22 +1,15 @@
 // The limit of eleven containers.
 import server/scenarios { CommandResult, run_command }
 import ../bay_file
-import ../main { bay_of_eleven, drawing_of_eleven, no_twelfth, odds_of_eleven, refusal, with_tool }
+import ../main {
+  bay_of_eleven, drawing_of_eleven, guide_of_eleven, no_twelfth, odds_of_eleven, refusal, with_tool,
+}
 
 test "a bay of eleven gets its odds, and takes no arrival" with scenarios {
-  guide = """
-    Next arrival
-
-    its batch   best stack  expected extra lifts
-    1                 none  use another bay (this one already has 11 containers)
-    2                 none  use another bay (this one already has 11 containers)
-    3                 none  use another bay (this one already has 11 containers)
-    4 or later        none  use another bay (this one already has 11 containers)
-
-    """
   start = "{drawing_of_eleven}\n{odds_of_eleven}\n"
   with_tool(() => {
-    expect run_command("", input: bay_of_eleven) == CommandResult { stdout: start + guide }
+    expect run_command("", input: bay_of_eleven)
+      == CommandResult { stdout: start + guide_of_eleven }
     expect run_command("--arrival 1", input: bay_of_eleven)
       == CommandResult { stdout: "{start}Next arrival, in batch 1: {no_twelfth}\n" }
   })
@@ -108,7 +101,7 @@ test "having eleven is the reason, even if every stack is full" with scenarios {
     extra lifts  odds  percent
               0     1  100.00%  ########################################
 
-    Next arrival, in batch 2: use another bay (this one already has 11 containers)
+    Next arrival, in batch 2: {no_twelfth}
 
     """
   with_tool(() => {

@@ -1,6 +1,6 @@
 // The moves that --idle advises, and how they fit in with trucks and arrivals.
 import server/scenarios { CommandResult, run_command }
-import ../main { bay_of_eleven, small_bay, with_tool }
+import ../main { bay_of_eleven, drawing_of_eleven, no_twelfth, small_bay, with_tool }
 
 test "idle moves are listed, and the odds and the advice are for the bay that they leave"
     with scenarios {
@@ -265,13 +265,7 @@ test "idle moves don't prepare for an arrival that could trap a container" with 
 
 test "idle moves don't prepare for an arrival that a bay of eleven turns away" with scenarios {
   expected = """
-    Bay of 11 containers, height limit 4
-
-    tier 3  C:3  F:3  K:2  .
-    tier 2  B:2  E:1  H:2  J:2
-    tier 1  A:1  D:2  G:3  I:1
-    stack   1    2    3    4
-
+    {drawing_of_eleven}
     Idle crane: 4 moves
       move J from stack 4 to stack 3
       move I from stack 4 to stack 2
@@ -305,7 +299,7 @@ test "idle moves don't prepare for an arrival that a bay of eleven turns away" w
               7   31/1440    2.15%  #
               8     1/360    0.28%  #
 
-    Next arrival, in batch 2: use another bay (this one already has 11 containers)
+    Next arrival, in batch 2: {no_twelfth}
 
     """
   with_tool(() => {
@@ -316,13 +310,7 @@ test "idle moves don't prepare for an arrival that a bay of eleven turns away" w
 
 test "the truck comes first, then the idle moves, and then the arrival" with scenarios {
   expected = """
-    Bay of 11 containers, height limit 4
-
-    tier 3  C:3  F:3  K:2  .
-    tier 2  B:2  E:1  H:2  J:2
-    tier 1  A:1  D:2  G:3  I:1
-    stack   1    2    3    4
-
+    {drawing_of_eleven}
     Truck for E: 1 extra lift
       move F from stack 2 to stack 3
       load E from stack 2

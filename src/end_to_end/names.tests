@@ -80,8 +80,7 @@ test "an arrival that a bay's file couldn't hold is a wrong option" with scenari
   typed = each("", "G", "G:", ":2", "G:0", "G:x", "G:1:2", "G H:2", " G:2", "G#:2", "G\u{200b}:2")
   with_tool(() => {
     refused = run_command("bay --arrival '{typed}'")
-    expect refused.exit_code == 2 and refused.stdout == ""
-    expect refused.stderr.contains("--arrival must be BATCH or NAME:BATCH")
+    expect is_wrong_option(refused, "--arrival must be BATCH or NAME:BATCH")
   })
 }
 

@@ -9,7 +9,7 @@ fn spellings(short: Str, long: Str, value: Str) -> List<Text> {
 test "the idle moves allowed are a whole number from 1 to 5" with scenarios {
   with_tool(() => {
     refused = run_command("bay {each("--idle", "-i")} {each("6", "0", "-1", "1.5", "two", "")}")
-    expect refused.exit_code == 2 and refused.stdout == "" and refused.stderr.contains("--idle")
+    expect is_wrong_option(refused, "--idle")
     expect run_command("bay -i 1").stdout.contains("Idle crane: 1 move\n")
   })
 }

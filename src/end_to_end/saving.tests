@@ -1,7 +1,9 @@
 // What --save writes, and when it writes nothing.
 import random
 import server/scenarios { CommandResult, read_file, run_command, write_file }
-import ../main { example_bay, no_twelfth, printed, refusal, small_bay, with_tool }
+import ../main {
+  example_bay, guide_of_eleven, is_wrong_option, no_twelfth, printed, refusal, small_bay, with_tool,
+}
 import ../samples
 
 // A crane that knows only what's printed. Its containers are spelled as in a file.
@@ -205,24 +207,14 @@ test "an arrival that's turned away isn't saved, and a refused run saves nothing
               6  1/12    8.33%  ####
 
     """
-  guide = """
-    Next arrival
-
-    its batch   best stack  expected extra lifts
-    1                 none  use another bay (this one already has 11 containers)
-    2                 none  use another bay (this one already has 11 containers)
-    3                 none  use another bay (this one already has 11 containers)
-    4 or later        none  use another bay (this one already has 11 containers)
-
-    """
   with_tool(() => {
     expect run_command("--arrival L:2 --save full.bay", input: input)
       == CommandResult { stdout: "{start}\nNext arrival, in batch 2: {no_twelfth}\n" }
     expect run_command("full.bay --truck E --truck B --save full.bay")
       == refusal("B is in batch 2, and an earlier batch hasn't left yet")
     unnamed = run_command("full.bay --truck E --arrival 2 --save full.bay")
-    expect unnamed.exit_code == 2 and unnamed.stdout == "" and unnamed.stderr.contains("NAME:BATCH")
-    expect run_command("full.bay") == CommandResult { stdout: "{start}\n{guide}" }
+    expect is_wrong_option(unnamed, "NAME:BATCH")
+    expect run_command("full.bay") == CommandResult { stdout: "{start}\n{guide_of_eleven}" }
     expect read_file("full.bay") == input
   })
 }
