@@ -4,10 +4,26 @@ import server/scenarios {
   start_command, write_file,
 }
 import ../main { small_bay, with_tool }
-import ./interruptions { empty_bay, finish, interrupt }
+import ./interruptions { empty_bay, finish, interrupt, try_steps, with_files }
 
 fn is_in_doubt(run: CommandResult, advice: Str, path: Str) -> Bool {
   run.exit_code == 3 and run.stdout == advice and run.stderr.contains("check {path}")
+}
+
+// After this many more syncs, they all fail.
+fn allow_syncs(count: Int) {
+  main_host().edit_disk(disk => { disk.syncs_before_failure = count })
+}
+
+// Each entry lets that many changes through, and then fails one. Returns the entries that were left
+// from before.
+fn set_failing_changes(entries: List<Int>) -> List<Int> {
+  main_host().edit_disk(disk => replace(edit disk.failing_changes, entries))
+}
+
+// The same, counting the calls that only look or read too.
+fn set_failing_calls(entries: List<Int>) -> List<Int> {
+  main_host().edit_disk(disk => replace(edit disk.failing_calls, entries))
 }
 
 // What can become of FILE once container 0 is in it. Its truck leaves just the text that was there.
@@ -50,7 +66,7 @@ test "the advice is printed just when a failing disk has let the new file in" wi
   with_tool(() => {
     before = read_file(path)
     advice = run_command("bay -t C").stdout
-    main_host().edit_disk(disk => { disk.syncs_before_failure = good_syncs })
+    allow_syncs(good_syncs)
     run = run_command("bay -t C -s {path}")
     if good_syncs == 0 {
       expect run.exit_code == 2 and run.stdout == "" and read_file(path) == before
@@ -62,54 +78,49 @@ test "the advice is printed just when a failing disk has let the new file in" wi
 
 test "a save that went in ends with 3 on a disk's error, though another run follows it"
     with scenarios {
-  with_tool(() => {
+  var was_followed = false
+  expect try_steps(step => with_files(small_bay, () => {
     advice = run_command("bay -i 3 -a G:2").stdout
-    var followed = 0
-    for n in 1..=30 {
-      write_file("bay", small_bay)
-      main_host().edit_disk(disk => { disk.syncs_before_failure = 1 })
-      started = start_command("bay -i 3 -a G:2 -s bay")
-      other = interrupt(n, () => {
-        if read_file("bay") == small_bay { return none }
-        main_host().edit_disk(disk => { disk.syncs_before_failure = 2 })  // Just its own two work.
-        some(run_command("bay -t C -s bay"))
-      })
+    allow_syncs(1)
+    started = start_command("bay -i 3 -a G:2 -s bay")
+    other = interrupt(step, () => {
+      if read_file("bay") == small_bay { return none }
+      allow_syncs(2)  // Just its own two work.
+      some(run_command("bay -t C -s bay"))
+    })
 
-      expect is_in_doubt(finish(started), advice, "bay")
-      if other is some(some(run)) {
-        expect run.exit_code == 0
-        expect read_file("bay") == "height 3\nstack G:2\nstack D:1 E:3\nstack F:2 B:2 A:1\n"
-        followed += 1
-      }
+    expect is_in_doubt(finish(started), advice, "bay")
+    if other is some(some(run)) {
+      expect run.exit_code == 0
+      expect read_file("bay") == "height 3\nstack G:2\nstack D:1 E:3\nstack F:2 B:2 A:1\n"
+      was_followed = true
     }
 
-    expect followed > 0
-  })
+    other is not none
+  }))
+
+  expect was_followed
 }
 
 test "whichever step fails, and whatever then becomes of FILE, 2 means that nothing went in"
     with scenarios {
-  (path, sequel, good_steps) = (each("bay", "other", "new"), each(Sequel.all), each(0..=8))
-  with_tool(() => {
-    write_file("bay", empty_bay)
-    advice = run_command("bay -a 0:1").stdout
-    var n = 1
-    loop {
-      for old_file in ["bay", "other"] { write_file(old_file, empty_bay) }
-      remove_file("new")
-      main_host().edit_disk(disk => { disk.failing_changes = [good_steps] })
+  (path, sequel) = (each("bay", "other", "new"), each(Sequel.all))
+  expect try_steps(failing => {
+    var has_failed = false
+    expect try_steps(step => with_files(empty_bay, () => {
+      advice = run_command("bay -a 0:1").stdout
+      _ = set_failing_changes([failing - 1])
       started = start_command("bay -a 0:1 -s {path}")
-      was_seen = interrupt(n, () => {
+      was_seen = interrupt(step, () => {
         if not has_first_arrival(path) { return false }
-        left = main_host().edit_disk(disk => replace(edit disk.failing_changes, []))
+        left = set_failing_changes([])
         sequel.happen(path)
-        main_host().edit_disk(disk => { disk.failing_changes = left })
+        _ = set_failing_changes(left)
         true
       })
 
       run = finish(started)
-      unmet = main_host().edit_disk(disk => replace(edit disk.failing_changes, []))
-      if good_steps == 8 { expect not unmet.is_empty() }  // So no step was left out.
+      if set_failing_changes([]).is_empty() { has_failed = true }
       went_in = was_seen == true or has_first_arrival(path)
       match run.exit_code {
         0 => expect went_in and run.stdout == advice
@@ -117,23 +128,26 @@ test "whichever step fails, and whatever then becomes of FILE, 2 means that noth
         else => expect is_in_doubt(run, advice, path)
       }
 
-      if was_seen is none { break }  // The run had ended.
-      n += 1
-    }
+      was_seen is not none
+    }))
+
+    has_failed
   })
 }
 
 test "a second error, as the run looks at FILE, doesn't hide a save that went in" with scenarios {
-  (path, first) = (each("bay", "other", "new"), each(0..=50))
-  with_tool(() => {
-    for second in 0..3 {
-      for old_file in ["bay", "other"] { write_file(old_file, empty_bay) }
-      remove_file("new")
-      main_host().edit_disk(disk => { disk.failing_calls = [first, second] })
+  path = each("bay", "other", "new")
+  expect try_steps(first => {
+    var has_failed = false
+    _ = try_steps(second => with_files(empty_bay, () => {
+      _ = set_failing_calls([first - 1, second - 1])
       run = run_command("bay -a 0:1 -s {path}")
-      main_host().edit_disk(disk => { disk.failing_calls = [] })
-      if first == 50 { expect run.exit_code == 0 }  // So no call was left out.
+      errors = 2 - set_failing_calls([]).size
+      if errors == 0 { expect run.exit_code == 0 } else { has_failed = true }
       expect run.exit_code == 3 or run.exit_code == if has_first_arrival(path) { 0 } else { 2 }
-    }
+      errors == 2
+    }))
+
+    has_failed
   })
 }

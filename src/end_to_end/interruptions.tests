@@ -1,8 +1,29 @@
-// Helpers for the tests that stop a run partway, to let something else happen.
+// What the tests of races and of disk faults share, to upset a run at each of its steps in turn.
 import sim
-import server/scenarios { CommandResult, HostProcess }
+import server/scenarios { CommandResult, HostProcess, write_file }
+import ../main { with_tool }
+
+// Tries step 1, step 2 and so on, until `attempt` returns false to say that the run ended before
+// that step. So none is left out, however many a run has. Returns whether any was reached.
+pub fn try_steps(attempt: fn(Int) -> Bool) -> Bool {
+  var step = 1
+  while attempt(step) { step += 1 }
+  step > 1
+}
 
 pub const empty_bay = "height 1\nstack\nstack\nstack\nstack\nstack\nstack\n"
+
+// Plays a scene on a new machine, where the files `bay` and `other` hold this text, and `new` is
+// missing.
+pub fn with_files(text: Str, scene: fn() -> Bool) -> Bool {
+  var outcome = false
+  with_tool(() => {
+    for path in ["bay", "other"] { write_file(path, text) }
+    outcome = scene()
+  })
+
+  outcome
+}
 
 // Holds up the run that's under way for a second, just before its nth file operation from now, and
 // calls `meanwhile`. Returns none if the run ends first.

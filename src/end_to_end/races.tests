@@ -7,17 +7,17 @@ import server/scenarios {
   CommandResult, check_concurrent, main_host, read_file, run_command, start_command, write_file,
 }
 import ../main { small_bay, with_tool }
-import ./interruptions { empty_bay, finish, interrupt }
+import ./interruptions { empty_bay, finish, interrupt, try_steps, with_files }
+
+fn gives_way(run: CommandResult) -> Bool {
+  run.exit_code == 2 and run.stdout == "" and run.stderr.contains("changed")
+}
 
 // Each run has tried to take in a container of its own, and the first run's is 0.
 fn expect_no_save_lost(runs: [CommandResult]) {
   saved = read_file("bay") else panic("it's there")
   for name, run in runs {
-    if saved.contains(" {name}:1") {
-      expect run.exit_code == 0
-    } else {
-      expect run.exit_code == 2 and run.stdout == "" and run.stderr.contains("changed")
-    }
+    expect if saved.contains(" {name}:1") { run.exit_code == 0 } else { gives_way(run) }
   }
 
   expect runs.any(run => run.exit_code == 0)
@@ -35,52 +35,44 @@ test "a run that reads the bay during a save gets the old one or the new one" wi
 }
 
 test "a slow run doesn't undo a save, though another came just as it started" with scenarios {
-  with_tool(() => {
-    var gave_way = false
-    for n in 1..=10 {
-      write_file("bay", small_bay)
-      started = start_command("bay -t C -s bay")
-      expect interrupt(2, () => run_command("bay -s bay"))?.exit_code == 0
-      third =
-        interrupt(n, () => run_command("bay -t D -a L:4 -s bay")) else panic("it's still going")
-      slow = finish(started)
-      saved = read_file("bay") else panic("it's there")
-      expect saved.contains("L:4") == (third.exit_code == 0)
-      expect saved.contains("D:1") == (third.exit_code != 0)
-      if saved.contains("C:1") {
-        expect slow.exit_code == 2 and slow.stdout == "" and slow.stderr.contains("changed")
-        gave_way = true
-      }
+  var gave_way = false
+  expect try_steps(step => with_files(small_bay, () => {
+    started = start_command("bay -t C -s bay")
+    expect interrupt(2, () => run_command("bay -s bay"))?.exit_code == 0
+    third = interrupt(step, () => run_command("bay -t D -a L:4 -s bay"))
+    slow = finish(started)
+    saved = read_file("bay") else panic("it's there")
+    expect saved.contains("L:4") == (third?.exit_code == 0)
+    expect saved.contains("D:1") == (third?.exit_code != 0)
+    if saved.contains("C:1") {
+      expect gives_way(slow)
+      gave_way = true
     }
 
-    expect gave_way
-  })
+    third is not none
+  }))
+
+  expect gave_way
 }
 
 test "no save is undone, wherever a run is overtaken twice and however it names the bay"
     with scenarios {
   run_as_written()  // Shorter tests cover the same code with damaged inputs.
-  (path, first) = (each("bay", "link", "BAY"), each(1..=30))
-  with_tool(() => {
+  path = each("bay", "link", "BAY")
+  expect try_steps(first => try_steps(second => with_files(empty_bay, () => {
     main_host().edit_disk(disk => {
       disk.ignores_case = true
       with Fs, Disk, FileInfo, FileControl = edit disk { file_details.make_symlink("bay", "link") }
     })
 
-    var second = 1
-    loop {
-      write_file("bay", empty_bay)
-      started = start_command("bay -a 0:1 -s {path}")
-      others = [
-        interrupt(first, () => run_command("bay -a 1:1 -s bay")),
-        interrupt(second, () => run_command("bay -a 2:1 -s bay")),
-      ].filter_map(run => run)
-      if first == 30 { expect others.is_empty() }  // So no operation was left out.
-      expect_no_save_lost([finish(started)] + others)
-      if others.size < 2 { break }  // The run had ended.
-      second += 1
-    }
-  })
+    started = start_command("bay -a 0:1 -s {path}")
+    others = [
+      interrupt(first, () => run_command("bay -a 1:1 -s bay")),
+      interrupt(second, () => run_command("bay -a 2:1 -s bay")),
+    ].filter_map(run => run)
+    expect_no_save_lost([finish(started)] + others)
+    others.size == 2
+  })))
 }
 
 test "no save is undone, however many runs go at once" (seed: u64) with scenarios {
@@ -96,17 +88,14 @@ test "no save is undone, however many runs go at once" (seed: u64) with scenario
 }
 
 test "a run that saves to another file doesn't give way to changes" with scenarios {
-  n = each(1..=30)
-  with_tool(() => {
-    write_file("bay", empty_bay)
-    write_file("other", empty_bay)
+  expect try_steps(step => with_files(empty_bay, () => {
     started = start_command("bay -a 0:1 -s other")
-    overtaken = interrupt(n, () => {
+    overtaken = interrupt(step, () => {
       write_file("other", small_bay)
       run_command("bay -a 1:1 -s bay")
     })
 
-    if n == 30 { expect overtaken is none }
     expect finish(started).exit_code == 0
-  })
+    overtaken is not none
+  }))
 }
