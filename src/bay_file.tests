@@ -14,6 +14,19 @@ test "a bad container is refused" {
   expect parse("height 2\nstack {word}") fails :at_line(2, :bad_container)
 }
 
+test "a `stack` line with several mistakes is refused for the one that comes first" {
+  (words, mistake) = each(
+    ("A\u{200b}:0 #x", Mistake.joined_hash),
+    ("A\u{200b}:0", Mistake.bad_container),
+    ("A\u{200b}\u{1b}:1", Mistake.bad_container),
+    ("A\u{202e}:1", Mistake.bad_container),  // It's invisible, but also unsafe to print.
+    ("A:1\u{200b}", Mistake.bad_container),
+    ("A\u{200b}:1 B:0", Mistake.invisible_char),
+    ("A:1 A:1 B\u{200b}:1", Mistake.repeated_name),
+  )
+  expect parse("height 2\nstack {words}") fails :at_line(2, found) and found == mistake
+}
+
 test "a bad height is refused" {
   expect parse("height {each("", "0", "-1", "x", "2 3")}") fails :at_line(1, :bad_height)
 }
