@@ -23,9 +23,7 @@ pub type ParseError = at_line(number: Int, Mistake) | no_height | no_stacks
 pub fn parse(text: Str) -> Bay {
   var draft = Draft {}
   for index, line in lines_of(text) {
-    draft.add(words_before_comment(line)) catch mistake {
-      fail ParseError.at_line(index + 1, mistake)
-    }
+    draft.add_line(line) catch mistake { fail ParseError.at_line(index + 1, mistake) }
   }
 
   height = draft.height else fail ParseError.no_height
@@ -42,22 +40,20 @@ fn is_line_break(char: Char) -> Bool { char is '\n'..='\r' | '\u{85}' | '\u{2028
 
 // A `#` that's joined to a word on a `stack` line may be meant as a label or a part of a name, and
 // taking it for a comment would hide the containers after it.
-fn words_before_comment(line: Str) -> List<Str> {
-  (content, comment) = line.cut('#')
-  words = unicode.words(content)
-  if words is ["stack", ..] and comment is not none {
-    if unicode.words(line).first_where(word => word.has('#')) != "#" { fail Mistake.joined_hash }
-  }
-
-  words
+fn has_joined_hash(line: Str) -> Bool {
+  line.has('#') and unicode.words(line).first_where(word => word.has('#')) != "#"
 }
+
+fn words_before_comment(line: Str) -> List<Str> { unicode.words(line.cut('#').0) }
 
 type Draft { height: Height? = none, stacks: List<Stack> = [], names: Set<Text> = Set() }
 
-fn Draft.add(edit self, words: [Str]) {
+fn Draft.add_line(edit self, line: Str) {
+  words = words_before_comment(line)
   match words {
     [] => {}
     ["height", ..] => @set_height(words[1..])
+    ["stack", ..] if has_joined_hash(line) => fail Mistake.joined_hash
     ["stack", ..] => @add_stack(words[1..])
     else => fail Mistake.unknown_line
   }
@@ -73,8 +69,7 @@ fn Draft.set_height(edit self, words: [Str]) {
 fn Draft.add_stack(edit self, words: [Str]) {
   var stack = List<Container>()
   for word in words {
-    container = parse_container(word) else fail Mistake.bad_container
-    if container.name.char_list().any(is_invisible) { fail Mistake.invisible_char }
+    container = parse_container(word)
     if @names.has(container.name) { fail Mistake.repeated_name }
     if @names.size == max_containers { fail Mistake.too_many }
     @names.add(container.name)
@@ -84,11 +79,31 @@ fn Draft.add_stack(edit self, words: [Str]) {
   @stacks.push(stack)
 }
 
-fn parse_container(word: Str) -> Container? {
-  (name, batch) = word.cut(':')
-  if name.is_empty() or name.char_list().any(char => char.is_unsafe_to_print()) { return none }
-  Container { name: parse_name(name), batch: try Batch.of(try (try batch).to_int()) }
+// Reads a NAME:BATCH that was typed by itself. It's none unless a bay's file could hold it.
+pub fn parse_lone_container(typed: Str) -> Container? {
+  parse_container(typed) catch _ { none }
 }
+
+fn parse_container(word: Str) -> Container {
+  (name, some(digits)) = word.cut(':') else fail Mistake.bad_container
+  number = digits.to_int() else fail Mistake.bad_container
+  batch = Batch.of(number) else fail Mistake.bad_container
+  if mistake_in_name(name) is some(mistake) { fail mistake }
+  Container { name: normalize_name(name), batch }
+}
+
+// The whole rule for what a name may hold, in a bay's file or in an arrival.
+fn mistake_in_name(name: Str) -> Mistake? {
+  chars = name.char_list()
+  if chars.is_empty() or chars.any(char => ends_name(char) or char.is_unsafe_to_print()) {
+    return :bad_container
+  }
+
+  if chars.any(is_invisible) { :invisible_char } else { none }
+}
+
+// A name that held one of these couldn't be read back from a file.
+fn ends_name(char: Char) -> Bool { char is ':' | '#' or char.is_space() }
 
 // Unicode's property leaves out the blank Braille pattern, the annotation marks and the null
 // notehead, which show as blanks too. README.md lists them all.
@@ -96,17 +111,8 @@ fn is_invisible(char: Char) -> Bool {
   unicode.is_default_ignorable(char) or char is '\u{2800}' | '\u{fff9}'..='\u{fffb}' | '\u{1d159}'
 }
 
-// Reads a NAME:BATCH that was typed by itself. It's none unless a bay's file could hold it.
-pub fn parse_lone_container(typed: Str) -> Container? {
-  for char in typed.chars {
-    if char == '#' or char.is_space() or is_invisible(char) { return none }
-  }
-
-  parse_container(typed)
-}
-
 // A letter such as Й can be encoded as one character or as two, and is the same letter either way.
-pub fn parse_name(typed: Str) -> Text { unicode.nfc(typed) }
+pub fn normalize_name(typed: Str) -> Text { unicode.nfc(typed) }
 
 pub fn text_of(bay: Bay) -> Text {
   var text = "height {bay.height}\n"

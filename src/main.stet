@@ -75,7 +75,7 @@ fn answer(text: Str, trucks: [Text], coming: Arrival?, idle_time: Allowance? = n
   var bay = bay_file.parse(text)
   var search = Search.new()
   var sections: List<Text> = [report.drawing(bay)]
-  pickups = pickup.serve_all(edit search, edit bay, trucks.map(bay_file.parse_name))
+  pickups = pickup.serve_all(edit search, edit bay, trucks.map(bay_file.normalize_name))
   sections.append(pickups.map(report.crane_steps))
   if coming is some(known) { arrival.check_name(bay, known) }
 
