@@ -182,6 +182,66 @@ test "of two idle plans with as many moves and expected lifts, the milder worst 
   })
 }
 
+test "stacks keep their numbers when there are empty ones to spare" with scenarios {
+  input = "height 3\nstack\nstack\nstack A:1 B:1 C:2\nstack\nstack\nstack\nstack\n"
+    + "stack D:1 E:3\nstack\nstack\nstack\n"
+  expected = """
+    Bay of 5 containers, height limit 3
+
+    tier 3  .  .  C:2  .  .  .  .  .    .  .   .
+    tier 2  .  .  B:1  .  .  .  .  E:3  .  .   .
+    tier 1  .  .  A:1  .  .  .  .  D:1  .  .   .
+    stack   1  2  3    4  5  6  7  8    9  10  11
+
+    Idle crane: 3 moves
+      move C from stack 3 to stack 1
+      move B from stack 3 to stack 1
+      move E from stack 8 to stack 2
+
+    moves allowed  expected extra lifts with the arrival
+                0  5/2 (2.500)
+                1  3/2 (1.500)
+                2  1/2 (0.500)
+                3  0
+
+    Bay of 5 containers, height limit 3
+
+    tier 2  B:1  .    .    .  .  .  .  .    .  .   .
+    tier 1  C:2  E:3  A:1  .  .  .  .  D:1  .  .   .
+    stack   1    2    3    4  5  6  7  8    9  10  11
+
+    Expected extra lifts: 0, over 6 pickup orders
+
+    extra lifts  odds  percent
+              0     1  100.00%  ########################################
+
+    Next arrival, in batch 2: put it on stack 2
+
+    stack  expected extra lifts
+        1  1
+        2  0
+        3  1
+        4  0
+        5  0
+        6  0
+        7  0
+        8  1
+        9  0
+       10  0
+       11  0
+
+    With the arrival on stack 2
+    Expected extra lifts: 0, over 12 pickup orders
+
+    extra lifts  odds  percent
+              0     1  100.00%  ########################################
+
+    """
+  with_tool(() => {
+    expect run_command("--idle 3 --arrival 2", input: input) == CommandResult { stdout: expected }
+  })
+}
+
 test "after a truck, the bay is drawn again once, with or without an idle move" with scenarios {
   with_tool(() => {
     (options, moves) = each(("-t A -i 1", "1 move"), ("-i 1 -t A -t C -t D -t B", "0 moves"))
@@ -251,6 +311,34 @@ test "idle moves prepare for the arrival" with scenarios {
     """
   with_tool(() => {
     expect run_command("--idle 2 --arrival 3", input: input) == CommandResult { stdout: expected }
+  })
+}
+
+test "the crane stays still, and an arrival is turned away, if every stack is full" with scenarios {
+  input = "height 2\nstack A:3 B:1\nstack C:4 D:2\n"
+  expected = """
+    Bay of 4 containers, height limit 2
+
+    tier 2  B:1  D:2
+    tier 1  A:3  C:4
+    stack   1    2
+
+    Idle crane: 0 moves
+
+    moves allowed  expected extra lifts
+                0  0
+                1  0
+
+    Expected extra lifts: 0, over 1 pickup order
+
+    extra lifts  odds  percent
+              0     1  100.00%  ########################################
+
+    Next arrival, in batch 1: use another bay (every stack is full)
+
+    """
+  with_tool(() => {
+    expect run_command("--idle 1 --arrival 1", input: input) == CommandResult { stdout: expected }
   })
 }
 

@@ -62,6 +62,8 @@ test "a name with a zero-width space is refused" with scenarios {
   with_tool(() => {
     expect run_command("", input: "height 3\nstack A:1 \u{200b}A:2\nstack")
       == refusal("line 2: a container's name has an invisible character, so type it again")
+    expect run_command("", input: "height 2\nstack A:1\nstack B\u{200b}:2\n")
+      == refusal("line 3: a container's name has an invisible character, so type it again")
   })
 }
 

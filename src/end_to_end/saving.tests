@@ -166,6 +166,80 @@ test "each run can begin with the bay that the last one saved" with scenarios {
   })
 }
 
+test "a name is saved with Й as one character, and later runs know it" with scenarios {
+  first = """
+    Bay of 2 containers, height limit 2
+
+    tier 2  Б:2  .
+    tier 1  Й:1  .
+    stack   1    2
+
+    Truck for Й: 1 extra lift
+      move Б from stack 1 to stack 2
+      load Й from stack 1
+
+    Bay of 1 container, height limit 2
+
+    tier 1  .  Б:2
+    stack   1  2
+
+    Expected extra lifts: 0, over 1 pickup order
+
+    extra lifts  odds  percent
+              0     1  100.00%  ########################################
+
+    Next arrival, in batch 3: put it on stack 1
+
+    stack  expected extra lifts
+        1  0
+        2  1
+
+    With the arrival on stack 1
+    Expected extra lifts: 0, over 1 pickup order
+
+    extra lifts  odds  percent
+              0     1  100.00%  ########################################
+
+    """
+  last = """
+    Bay of 2 containers, height limit 2
+
+    tier 1  Й:3  Б:2
+    stack   1    2
+
+    Truck for Б: 0 extra lifts
+      load Б from stack 2
+
+    Truck for Й: 0 extra lifts
+      load Й from stack 1
+
+    Bay of 0 containers, height limit 2
+
+    stack  1  2
+
+    Expected extra lifts: 0, over 1 pickup order
+
+    extra lifts  odds  percent
+              0     1  100.00%  ########################################
+
+    Next arrival
+
+    its batch   best stack  expected extra lifts
+    1 or later           1  0
+
+    """
+  saved = "height 2\nstack Й:3\nstack Б:2\n"
+  with_tool(() => {
+    write_file("yard.bay", "stack И\u{306}:1 Б:2\r\nstack\r\nheight 2\r\n")
+    expect run_command("yard.bay -t Й -a И\u{306}:3 -s left.bay") == CommandResult { stdout: first }
+    expect read_file("left.bay") == saved
+    expect run_command("left.bay -t Б -a Й:1 -s left.bay")
+      == refusal("Й is already in the bay, and the arrival can't have the same name")
+    expect read_file("left.bay") == saved
+    expect run_command("left.bay -t Б -t Й") == CommandResult { stdout: last }
+  })
+}
+
 test "run after run, the saved bay is what the printed advice leaves" (seed: u64) with scenarios {
   var rng = random.new(seed)
   (height, layout) = samples.random_layout(seed, 3 + rng.below(9))
