@@ -1,7 +1,4 @@
 // dig [FILE] [--truck NAME]... [--idle N] [--arrival [NAME:]BATCH] [--save FILE]
-//
-// Exits with 1 if the bay, a truck or the arrival's name is refused, with 2 for a wrong option or a
-// file that can't be read or written, and with 3 if the disk leaves a save in doubt.
 import cli
 import io
 import system
@@ -13,6 +10,14 @@ import ./pickup { WrongTruck }
 import ./report
 import ./saving
 import ./search { Search }
+
+// A wrong option exits with 2 as well, which is `cli.report`'s choice.
+table Exit   | code: u8 {
+  done       | 0
+  refused    | 1  // The bay, a truck or the arrival's name is refused.
+  file_error | 2  // A file can't be read or written.
+  in_doubt   | 3  // The disk leaves a save in doubt.
+}
 
 // Works out the extra crane lifts that a bay of containers will need.
 data Options {
@@ -127,12 +132,25 @@ spec fn follows_arrival_advice(before: Bay, coming: Arrival?, after: Bay) -> Boo
     }
 }
 
-fn refuse(message: Str) -> u8 { io.report(1, "dig: {system.unquoted_line(message)}") }
+fn refuse(message: Str) -> u8 {
+  io.report(Exit.refused.code, "dig: {system.unquoted_line(message)}")
+}
 
-fn saves_in_place(options: Options) -> Bool {
-  options.file is some(from)
-    and options.save is some(to)
-    and saving.is_in_place(from.path(), to.path())
+// Saves before it prints, so that there's no advice if the save fails.
+fn run(options: Options) -> u8 {
+  source = saving.read_source(options.file?.path(), options.save?.path())
+  text = source.bytes.utf8() else return refuse("the bay isn't UTF-8 text")
+  output = answer(text, options.trucks, options.arrival, options.idle)
+
+  var exit_code = Exit.done.code
+  if options.save is some(file)
+      and saving.save(file.path(), bay_file.text_of(output.left), source) is :in_doubt {
+    warning: LogLine = "dig: the disk reported an error while saving, so check {file}"
+    exit_code = io.report(Exit.in_doubt.code, warning)
+  }
+
+  Console.print(output.text.trim_end())
+  exit_code
 }
 
 fn main() -> u8 {
@@ -157,33 +175,13 @@ fn main() -> u8 {
   }
 
   options = cli.read<Options>("dig", reject_repeats: true) catch error { return cli.report(error) }
-  is_in_place = saves_in_place(options) catch error { return io.report(2, "dig: {error}") }
-  input = io.reader_or_stdin(options.file?.path()).read_all() catch error {
-    return io.report(2, "dig: {error}")
-  }
-
-  text = input.utf8() else return refuse("the bay isn't UTF-8 text")
-  output = answer(text, options.trucks, options.arrival, options.idle) catch failure {
-    return match failure {
+  run(options) catch failure {
+    match failure {
+      io.Error(error) => io.report(Exit.file_error.code, "dig: {error}")
       ParseError(error) => refuse(report.parse_error(error))
       Flaw(reason) => refuse(report.flaw(reason))
       WrongTruck(reason) => refuse(report.wrong_truck(reason))
       NameTaken(taken) => refuse(report.name_taken(taken))
     }
   }
-
-  var exit_code: u8 = 0
-  if options.save is some(file) {
-    original: [u8]? = if is_in_place { input } else { none }
-    outcome = saving.save(file.path(), bay_file.text_of(output.left), original) catch error {
-      return io.report(2, "dig: {error}")
-    }
-
-    if outcome is :in_doubt {
-      exit_code = io.report(3, "dig: the disk reported an error while saving, so check {file}")
-    }
-  }
-
-  Console.print(output.text.trim_end())
-  exit_code
 }
