@@ -2,6 +2,7 @@
 import ./arrival
 import ./bay { Batch, Bay, Container, Stack, copies, empty_stack_leaves_slack }
 import ./bound { parts_per_lift }
+import ./crane { Move, leads_to, replay }
 import ./ideal
 import ./odds { Odds }
 import ./search { Search, Shape, ideal_odds }
@@ -10,8 +11,6 @@ part proofs/idle, proofs/idle_promise
 
 // The number of moves that the crane has time for.
 pub type Allowance = Int where 1 <= it <= 5
-
-pub data Move { container: Container, from: Size, to: Size }
 
 // Some moves, the bay that they leave, and the odds of emptying that. If the moves prepare for an
 // arrival, it's in the odds, on its best stack, but it isn't in the bay.
@@ -74,26 +73,6 @@ pub spec fn can_take_in(bay: Bay, arrival: Batch) -> Bool {
 
 pub spec fn takes_same_arrivals(a: Bay, b: Bay) -> Bool {
   every batch: Batch { can_take_in(a, batch) == can_take_in(b, batch) }
-}
-
-pub spec fn leads_to(before: Bay, moves: [Move], after: Bay) -> Bool {
-  after.height == before.height and replay(before, moves) is some(stacks) and stacks == after.stacks
-}
-
-// The stacks after these moves, or none if one lifts a box that isn't on top, puts it back where it
-// was or goes over the height limit. It uses none of Bay's methods.
-spec fn replay(bay: Bay, moves: [Move]) -> [[Container]]? {
-  move = moves.last() else return bay.stacks
-  stacks = try replay(bay, moves[..moves.size - 1])
-  source = try stacks.get(move.from)
-  target = try stacks.get(move.to)
-  if source.last() != move.container or move.to == move.from or target.size >= bay.height {
-    return none
-  }
-
-  stacks
-    .with_item_at(move.from, source[..source.size - 1])
-    .with_item_at(move.to, target + [move.container])
 }
 
 pub spec fn has_same_containers(a: Bay, b: Bay) -> Bool {

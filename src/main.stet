@@ -5,6 +5,7 @@ import system
 import ./arrival { Arrival, NameTaken }
 import ./bay { Bay, Container, Flaw }
 import ./bay_file { ParseError }
+import ./crane
 import ./idle { Allowance }
 import ./pickup { WrongTruck }
 import ./report
@@ -116,7 +117,7 @@ fn arrival_section(edit search: Search, edit bay: Bay, coming: Arrival?) -> Text
 // These two ask about the advice that was handed over to be worded.
 spec fn follows_idle_advice(before: Bay, after: Bay) -> Bool {
   (report.idle_advice called or after == before) and every report.idle_advice(advice) returned _ {
-    idle.leads_to(before, advice.advised().moves, after)
+    crane.leads_to(before, advice.advised().moves, after)
   }
 }
 

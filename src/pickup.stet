@@ -1,11 +1,11 @@
 // Serves a truck that has come. `serve` is told of no other, so it can't rely on a later one.
 import ./bay { Bay, Container, Spot, copies }
+import ./crane { Move }
 import ./ideal
 import ./search { Search, fewest_at, orders_at }
 
 // The moves are the extra lifts, in order. They all start from the container's own stack.
 pub data Pickup { container: Container, from: Size, moves: List<Move> }
-pub data Move { container: Container, to: Size }
 
 pub type WrongTruck = not_in_bay(Text) | too_early(Container)
 
@@ -28,7 +28,7 @@ pub fn serve(edit search: Search, edit bay: Bay, name: Str) -> Pickup {
   }
 
   // The crane can make the listed lifts, and they turn the old bay into the new one.
-  claim if succeeds { leads_to(result, old bay, bay) }
+  claim if succeeds { moves_and_loads(result, old bay, bay) }
 
   // The extra lifts are just the boxes that were above the container, which was due, and no other
   // places for them would lead to fewer lifts.
@@ -53,20 +53,20 @@ fn dig_out(edit search: Search, edit bay: Bay, spot: Spot) -> Pickup {
   proved require bay.is_due(spot)
   spec stack = (old bay).stacks[spot.stack]
   claim digs_out(result, old bay, spot) and is_best(result, old bay, spot, bay)
-  claim leads_to(result, old bay, bay)
+  claim moves_and_loads(result, old bay, bay)
   claim has_left(result.container, old bay, bay)
 
   var moves = List<Move>()
   while bay.boxes_above(spot) > 0 {
     invariant bay.stacks[spot.stack] == stack[..stack.size - moves.size]
-    invariant replay(old bay, spot.stack, moves) is some(stacks) and stacks == bay.stacks
+    invariant crane.leads_to(old bay, moves, bay)
     invariant orders_at(bay, spot) == orders_at(old bay, spot)
     invariant moves.size * orders_at(old bay, spot) + fewest_at(bay, spot)
       == fewest_at(old bay, spot)
 
     to = search.best_place(bay, spot)
     proof ideal.shift_keeps_orders(bay.layout(), spot.stack, spot.tier, to)
-    moves.push(Move { container: bay.shift(spot.stack, to), to })
+    moves.push(Move { container: bay.shift(spot.stack, to), from: spot.stack, to })
   }
 
   prove bay.layout()[spot.stack].without(spot.tier) == bay.layout()[spot.stack][..spot.tier]
@@ -106,30 +106,17 @@ spec fn is_best(pickup: Pickup, before: Bay, spot: Spot, after: Bay) -> Bool {
 pub spec fn all_lead_to(pickups: [Pickup], before: Bay, after: Bay) -> Bool {
   pickup = pickups.last() else return after == before
   any between: Bay {
-    all_lead_to(pickups[..pickups.size - 1], before, between) and leads_to(pickup, between, after)
+    all_lead_to(pickups[..pickups.size - 1], before, between)
+      and moves_and_loads(pickup, between, after)
   }
 }
 
-// After the moves, the container is on top of its stack, and lifting it off leaves `after`.
-spec fn leads_to(pickup: Pickup, before: Bay, after: Bay) -> Bool {
-  stacks = replay(before, pickup.from, pickup.moves) else return false
-  after.height == before.height
-    and lift_off(stacks, pickup.from, pickup.container) is some(left)
+// The moves all start from the pickup's stack. After them, the container is on top of that, and
+// lifting it off leaves `after`.
+spec fn moves_and_loads(pickup: Pickup, before: Bay, after: Bay) -> Bool {
+  stacks = crane.replay(before, pickup.moves) else return false
+  (every move in pickup.moves { move.from == pickup.from })
+    and after.height == before.height
+    and crane.lift_off(stacks, pickup.from, pickup.container) is some(left)
     and left == after.stacks
-}
-
-// The stacks after these moves, or none if one lifts a box that isn't on top, puts it back where it
-// was or goes over the height limit. It uses none of Bay's methods.
-spec fn replay(bay: Bay, from: Int, moves: [Move]) -> [[Container]]? {
-  move = moves.last() else return bay.stacks
-  stacks = try lift_off(try replay(bay, from, moves[..moves.size - 1]), from, move.container)
-  target = try stacks.get(move.to)
-  if move.to == from or target.size >= bay.height { return none }
-  stacks.with_item_at(move.to, target + [move.container])
-}
-
-spec fn lift_off(stacks: [[Container]], from: Int, container: Container) -> [[Container]]? {
-  stack = try stacks.get(from)
-  if stack.last() != container { return none }
-  stacks.with_item_at(from, stack[..stack.size - 1])
 }

@@ -11,7 +11,7 @@ fn check_every_order(height: Int, layout: Layout) {
     for id in order {
       served = serve(edit search, edit bay, "{id}")
       for move in served.moves {
-        expect yard[served.from].pop() == move.container
+        expect move.from == served.from and yard[move.from].pop() == move.container
         expect move.to != served.from and yard[move.to].size < height
         yard[move.to].push(move.container)
         lifts += 1

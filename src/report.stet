@@ -3,6 +3,7 @@ import unicode
 import ./arrival { Advice, NameTaken, Refusal, Span }
 import ./bay { Batch, Bay, Container, Flaw, max_containers }
 import ./bay_file { ParseError }
+import ./crane { Move }
 import ./idle { Restacking }
 import ./odds { Odds }
 import ./pickup { Pickup, WrongTruck }
@@ -31,20 +32,20 @@ fn label(container: Container) -> Text { "{container.name}:{container.batch}" }
 pub fn crane_steps(served: Pickup) -> Text {
   name = served.container.name
   var text = "Truck for {name}: {served.moves.size.with_noun("extra lift", "extra lifts")}\n"
-  for move in served.moves { text.add(move_line(move.container, served.from, move.to)) }
+  for move in served.moves { text.add(move_line(move)) }
 
   text + "  load {name} from stack {served.from + 1}\n"
 }
 
-fn move_line(container: Container, from: Size, to: Size) -> Text {
-  "  move {container.name} from stack {from + 1} to stack {to + 1}\n"
+fn move_line(move: Move) -> Text {
+  "  move {move.container.name} from stack {move.from + 1} to stack {move.to + 1}\n"
 }
 
 // Lists the advised moves, and what the best plan of up to each number of moves leaves.
 pub fn idle_advice(restacking: Restacking) -> Text {
   moves = restacking.advised().moves
   var text = "Idle crane: {moves.size.with_noun("move", "moves")}\n"
-  for move in moves { text.add(move_line(move.container, move.from, move.to)) }
+  for move in moves { text.add(move_line(move)) }
 
   with_what = if restacking.awaited is none { "" } else { " with the arrival" }
   var rows: List<List<Text>> = [["moves allowed", "expected extra lifts{with_what}"]]
