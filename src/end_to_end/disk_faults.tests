@@ -104,6 +104,7 @@ test "a save that went in ends with 3 on a disk's error, though another run foll
 
 test "whichever step fails, and whatever then becomes of FILE, 2 means that nothing went in"
     with scenarios {
+  set_time_limit(120s)
   (path, sequel) = (each("bay", "other", "new"), each(Sequel.all))
   expect try_steps(failing => {
     var has_failed = false

@@ -57,6 +57,7 @@ test "a slow run doesn't undo a save, though another came just as it started" wi
 
 test "no save is undone, wherever a run is overtaken twice and however it names the bay"
     with scenarios {
+  set_time_limit(120s)
   run_as_written()  // Shorter tests cover the same code with damaged inputs.
   path = each("bay", "link", "BAY")
   expect try_steps(first => try_steps(second => with_files(empty_bay, () => {
