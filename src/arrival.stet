@@ -41,13 +41,16 @@ pub data Choice { stack: Size, odds: Odds }
 pub type Advice = put_on(best: Choice, choices: List<Choice>) | turn_away(Refusal)
 pub type Refusal = too_many | bay_is_full | would_trap(Container)
 
+// An arrival is turned away just when the bay has eleven containers, when there's no room, or when
+// it could trap a container. The claims have their own 11, to catch a slip in `max_containers`.
+pub spec fn can_take_in(bay: Bay, batch: Batch) -> Bool {
+  ideal.box_count(bay.layout()) < 11
+    and bay.can_spare_slot(batch)
+    and any at in 0..bay.stacks.size { bay.has_room_on(at) }
+}
+
 pub fn advise(edit search: Search, bay: Bay, batch: Batch) -> Advice {
-  // An arrival is turned away just when the bay has eleven containers, when there's no room, or
-  // when it could trap a container.
-  claim (result is :put_on(_, _))
-    == (ideal.box_count(bay.layout()) < 11
-      and bay.can_spare_slot(batch)
-      and any at in 0..bay.stacks.size { bay.has_room_on(at) })
+  claim (result is :put_on(_, _)) == can_take_in(bay, batch)
 
   // Having eleven comes before the other reasons.
   claim (result is :turn_away(:too_many)) == (ideal.box_count(bay.layout()) >= 11)
@@ -130,12 +133,20 @@ fn weigh_stacks(edit search: Search, bay: Bay, batch: Batch) -> List<Choice> {
       continue
     }
 
-    var next = bay
-    next.receive(Container { name: "the arrival", batch }, at)
-    choices.push(Choice { stack: at, odds: search.odds(next) })
+    choices.push(Choice { stack: at, odds: search.odds(trial_bay(bay, batch, at)) })
   }
 
   choices
+}
+
+// The bay with a stand-in for the arrival on stack `to`, to be weighed. No odds depend on a name.
+pub fn trial_bay(take bay: Bay, batch: Batch, to: Size) -> Bay {
+  proved require bay.has_room_on(to) and bay.can_spare_slot(batch)
+  claim result.height == (old bay).height
+  claim result.layout() == ideal.received((old bay).layout(), to, batch)
+
+  bay.receive(Container { name: "the arrival", batch }, to)
+  bay
 }
 
 // Batches that all get the same advice. With no `last`, it's every batch from `first` on.

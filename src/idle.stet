@@ -1,5 +1,5 @@
 // Plans the moves that the crane makes while it's idle, before the next truck comes.
-import ./arrival
+import ./arrival { can_take_in }
 import ./bay { Batch, Bay, Container, Stack, copies, empty_stack_leaves_slack }
 import ./bound { parts_per_lift }
 import ./crane { Move, leads_to, replay }
@@ -61,14 +61,6 @@ pub fn advise(edit search: Search, bay: Bay, allowance: Allowance, coming: Batch
   }
 
   Restacking { plans, awaited: planner.awaited }
-}
-
-// The bay has fewer than eleven containers, a stack with room, and none that the arrival could
-// trap.
-pub spec fn can_take_in(bay: Bay, arrival: Batch) -> Bool {
-  ideal.box_count(bay.layout()) < 11
-    and bay.can_spare_slot(arrival)
-    and any at in 0..bay.stacks.size { bay.has_room_on(at) }
 }
 
 pub spec fn takes_same_arrivals(a: Bay, b: Bay) -> Bool {
@@ -263,10 +255,8 @@ fn Planner.weigh(edit self, edit search: Search, bay: Bay, moves: List<Move>) {
     }
 
     if not bay.has_room_on(at) { continue }
-    var filled = bay
-    filled.receive(Container { name: "the arrival", batch }, at)
     proof ideal.orders_with_arrival(bay.layout(), at, batch)
-    @consider(edit search, bay, moves, filled)
+    @consider(edit search, bay, moves, arrival.trial_bay(bay, batch, at))
   }
 }
 
