@@ -100,6 +100,16 @@ pub fn advise(edit search: Search, bay: Bay, batch: Batch) -> Advice {
   :put_on(best, choices)
 }
 
+// Gives the advice, and stacks the arrival as advised if it has a name.
+pub fn take_in(edit search: Search, edit bay: Bay, coming: Arrival) -> Advice {
+  advice = advise(edit search, bay, coming.batch)
+  if coming.name is some(name) and advice is :put_on(best, _) {
+    bay.receive(Container { name, batch: coming.batch }, best.stack)
+  }
+
+  advice
+}
+
 // The stack has room, and the container on top of it is all that changes.
 pub spec fn leads_to(before: Bay, container: Container, to: Int, after: Bay) -> Bool {
   stack = before.stacks.get(to) else return false
@@ -152,8 +162,13 @@ pub fn trial_bay(take bay: Bay, batch: Batch, to: Size) -> Bay {
 // Batches that all get the same advice. With no `last`, it's every batch from `first` on.
 pub data Span { first: Batch, last: Batch? }
 
+// The advice for each batch that an arrival could be in.
+pub fn guide(edit search: Search, bay: Bay) -> List<(Span, Advice)> {
+  spans(bay).map(span => (span, advise(edit search, bay, span.first)))
+}
+
 // Covers every batch that an arrival could be in: each of the bay's own, and the gaps around them.
-pub fn spans(bay: Bay) -> List<Span> {
+fn spans(bay: Bay) -> List<Span> {
   var present = bay.stacks.flat_map(batches).sorted()
   present.dedup()
   var found = List<Span>(), next: Batch = 1

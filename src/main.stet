@@ -42,7 +42,7 @@ Options is cli.Cli {
 // The advice, and the bay that's left by following it. An arrival with no name isn't in that.
 data Answer { text: Text, left: Bay }
 
-fn answer(text: Str, trucks: [Text], coming: Arrival?, idle_time: Allowance? = none) -> Answer {
+fn answer(text: Str, trucks: [Text], idle_time: Allowance?, coming: Arrival?) -> Answer {
   // Nothing gives up on a bay, as it would if a box had no place to go. The exceptions are the
   // stack's depth and arithmetic, which are only tested to be enough for eleven containers.
   claim never panics except [
@@ -95,23 +95,14 @@ fn answer(text: Str, trucks: [Text], coming: Arrival?, idle_time: Allowance? = n
 
   if has_changed { sections.push(report.drawing(bay)) }
   sections.push(report.odds_table(search.odds(bay)))
-  sections.push(arrival_section(edit search, edit bay, coming))
-  Answer { text: sections.join("\n"), left: bay }
-}
-
-// Also stacks the arrival where it's advised to go, if it has a name.
-fn arrival_section(edit search: Search, edit bay: Bay, coming: Arrival?) -> Text {
-  if coming is some(Arrival { name, batch }) {
-    advice = arrival.advise(edit search, bay, batch)
-    if name is some(known) and advice is :put_on(best, _) {
-      bay.receive(Container { name: known, batch }, best.stack)
-    }
-
-    return report.arrival_advice(batch, advice)
+  if coming is some(known) {
+    advice = arrival.take_in(edit search, edit bay, known)
+    sections.push(report.arrival_advice(known.batch, advice))
+  } else {
+    sections.push(report.arrival_guide(arrival.guide(edit search, bay)))
   }
 
-  guide = arrival.spans(bay).map(span => (span, arrival.advise(edit search, bay, span.first)))
-  report.arrival_guide(guide)
+  Answer { text: sections.join("\n"), left: bay }
 }
 
 // These two ask about the advice that was handed over to be worded.
@@ -141,7 +132,7 @@ fn refuse(message: Str) -> u8 {
 fn run(options: Options) -> u8 {
   source = saving.read_source(options.file?.path(), options.save?.path())
   text = source.bytes.utf8() else return refuse("the bay isn't UTF-8 text")
-  output = answer(text, options.trucks, options.arrival, options.idle)
+  output = answer(text, options.trucks, options.idle, options.arrival)
 
   var exit_code = Exit.done.code
   if options.save is some(file)
@@ -161,7 +152,7 @@ fn main() -> u8 {
   claim before saving.save(_, saved, _) {
     last cli.read<Options> returned options
       and options.save is not none
-      and any answer(_, _, coming, _) returned output {
+      and any answer(_, _, _, coming) returned output {
         saved == bay_file.text_of(output.left) and (coming is none or coming?.name is not none)
       }
   }

@@ -56,9 +56,9 @@ pub fn with_tool(scene: fn()) {
   scenarios.run(main, autostart: false, files: [("bay", small_bay)], scene)
 }
 
-// What a run would print, for the tests that try too many bays to start a run for each.
+// What a run with no --idle prints, for the tests that try too many bays to start a run for each.
 pub fn printed(text: Str, trucks: [Text], coming: Arrival?) -> Text {
-  answer(text, trucks, coming).text
+  answer(text, trucks, none, coming).text
 }
 
 pub fn refusal(message: Str) -> CommandResult {
