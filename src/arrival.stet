@@ -150,13 +150,14 @@ fn weigh_stacks(edit search: Search, bay: Bay, batch: Batch) -> List<Choice> {
 }
 
 // The bay with a stand-in for the arrival on stack `to`, to be weighed. No odds depend on a name.
-pub fn trial_bay(take bay: Bay, batch: Batch, to: Size) -> Bay {
+pub fn trial_bay(bay: Bay, batch: Batch, to: Size) -> Bay {
   proved require bay.has_room_on(to) and bay.can_spare_slot(batch)
-  claim result.height == (old bay).height
-  claim result.layout() == ideal.received((old bay).layout(), to, batch)
+  claim result.height == bay.height
+  claim result.layout() == ideal.received(bay.layout(), to, batch)
 
-  bay.receive(Container { name: "the arrival", batch }, to)
-  bay
+  var filled = bay
+  filled.receive(Container { name: "the arrival", batch }, to)
+  filled
 }
 
 // Batches that all get the same advice. With no `last`, it's every batch from `first` on.
