@@ -1,12 +1,15 @@
-// A lower bound on the extra lifts, which lets the search skip hopeless places. Whatever the crane
-// does, a box has to be moved at least once if a container under it leaves first.
+// Three lower bounds on the extra lifts, which let a search skip what's hopeless. They all rest on
+// one fact: whatever the crane does, a box has to be moved if a container under it leaves first.
+// - `least_lifts` is for a truck that has come, and skips places for the boxes in its way.
+// - `least_with_second_moves` is for the same, and skips a bay that can't beat an idle plan's.
+// - `least_after_moves` is for before the next truck is known, and skips idle plans.
 import ./bay { Batch, Bay, Container, Spot, has_room_to_dig }
 import ./ideal
 
 part proofs/bound
 
-// Bounds count in these parts of a lift. It's divisible by 1 to 11, so the bound is exact for a
-// bay of eleven. Beyond that it would round down, which is still safe.
+// Bounds count in these parts of a lift. It's divisible by 1 to 11, so they're exact for a bay
+// of eleven. Beyond that they would round down, which is still safe.
 pub const parts_per_lift = 27_720
 
 // The chance, in parts, that a box of this batch has to be moved off the containers under it.
@@ -16,6 +19,21 @@ pub fn chance_of_move(under: [Container], batch: Batch) -> Int {
   if under.any(container => container.batch < batch) { return parts_per_lift }
   peers = under.count(container => container.batch == batch)
   parts_per_lift * peers / (peers + 1)
+}
+
+// The expected number of these stacked boxes, in parts, that have to be moved at least once.
+fn least_in_stack(stack: [Container]) -> Int {
+  spec batches = stack.map(container => container.batch)
+  claim result == stack_bound(batches)
+
+  var parts = 0
+  for tier in 0..stack.size {
+    invariant parts == stack_bound(batches[..tier])
+
+    parts += chance_of_move(stack[..tier], stack[tier].batch)
+  }
+
+  parts
 }
 
 // The expected number of boxes, in parts, that have to be moved at least once, now that a truck has
@@ -31,12 +49,7 @@ pub fn least_lifts(bay: Bay, spot: Spot) -> Int {
     invariant parts == bay.boxes_above(spot) * parts_per_lift + layout_bound(left[..at])
 
     staying = if at == spot.stack { spot.tier } else { stack.size }
-    spec before = parts
-    for tier in 0..staying {
-      invariant parts == before + stack_bound(layout[at][..tier])
-
-      parts += chance_of_move(stack[..tier], stack[tier].batch)
-    }
+    parts += least_in_stack(stack[..staying])
   }
 
   parts
@@ -75,22 +88,11 @@ pub fn least_after_moves(bay: Bay, moves: Size) -> Int {
   spec layout = bay.layout()
   claim result == moving_bound(layout, moves)
 
-  var parts = 0
-  for at, stack in bay.stacks {
-    invariant parts == layout_bound(layout[..at])
-
-    spec before = parts
-    for tier in 0..stack.size {
-      invariant parts == before + stack_bound(layout[at][..tier])
-
-      parts += chance_of_move(stack[..tier], stack[tier].batch)
-    }
-  }
-
+  parts = bay.stacks.sum(stack => least_in_stack(stack))
   max(parts - moves * parts_per_lift, 0)
 }
 
-// The same bounds, for claims. `bound_is_safe` proves that no plan takes fewer lifts.
+// The first and third bounds, for claims. proofs/bound.stet shows that no plan beats any bound.
 pub spec fn digging_bound(layout: [[Batch]], from: Int, tier: Int) -> Int {
   require ideal.has_box_at(layout, from, tier)
 

@@ -55,6 +55,7 @@ fn answer(text: Str, trucks: [Text], idle_time: Allowance?, coming: Arrival?) ->
     search.Search.odds_within,
     idle.Planner.lifts_allowed,
     idle.Planner.could_win,
+    bound.least_in_stack,
     bound.least_lifts,
     bound.least_with_second_moves,
     bound.least_after_moves,

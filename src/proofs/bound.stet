@@ -1,4 +1,4 @@
-// The proof that no plan beats the bound. Moving a box never lowers the bound by more than the lift
+// The proof that no plan beats the bounds. Moving a box never lowers a bound by more than the lift
 // that it costs, and on average, neither does learning which truck is next.
 part of bound
 
