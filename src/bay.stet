@@ -84,17 +84,7 @@ spec fn leaving_before(stacks: [Stack], batch: Int) -> Int {
   stacks.sum(stack => stack.count(other => other.batch < batch))
 }
 
-// One empty stack has room for all the boxes above any container.
-pub proof fn empty_stack_is_enough(height: Int, stacks: [Stack]) {
-  require every stack in stacks { stack.size <= height }
-  claim if stacks.last() is some(last) and last.is_empty() {
-    every batch: Batch {
-      every tier in 0..height { exact_slack(height, stacks, batch, tier) >= 0 }
-    }
-  }
-}
-
-// Wherever it stands, it leaves a slot to spare for an arrival too.
+// One empty stack has room for all the boxes above any container, and a slot for an arrival too.
 pub proof fn empty_stack_leaves_slack(height: Int, stacks: [Stack]) {
   require every stack in stacks { stack.size <= height }
   claim if stacks.has([]) {

@@ -1,9 +1,10 @@
 // Plans the moves that the crane makes while it's idle, before the next truck comes.
 import ./arrival { can_take_in }
-import ./bay { Batch, Bay, Container, Stack, copies, empty_stack_leaves_slack }
+import ./bay { Batch, Bay, Container, copies, empty_stack_leaves_slack }
 import ./bound { parts_per_lift }
 import ./crane { Move, leads_to, replay }
 import ./ideal
+import ./narrowing
 import ./odds { Odds }
 import ./search { Search, Shape, ideal_odds }
 
@@ -80,38 +81,18 @@ pub spec fn has_its_odds(plan: Plan, awaited: Batch?) -> Bool {
   }
 }
 
-// The bay without the empty stacks that no plan needs, and the numbers of the stacks that are kept.
-// The first empty ones stay, one for each container and an arrival, so ties go the same way.
+// The bay that plans are tried in, and its stacks' numbers in the whole one. Unlike a search, a
+// plan may have an arrival still to stack.
 fn narrowed(bay: Bay) -> (Bay, List<Size>) {
   claim never panics except [prelude.Slice.sum, bay.slack]
   claim stands_for(result.0, bay, result.1)
   claim takes_same_arrivals(result.0, bay)
 
-  size = bay.size()
-  var stacks = List<Stack>(), kept = List<Size>(), empty_stacks = 0
-  for at, stack in bay.stacks {
-    invariant kept.size == stacks.size and 0 <= empty_stacks <= stacks.size <= at
-    invariant every place, number in kept { number < at and stacks[place] == bay.stacks[number] }
-    invariant every place in 0..kept.size {
-      every other in 0..place { kept[other] < kept[place] }
-    }
-
-    invariant stacks == bay.stacks[..at] or (empty_stacks > size and stacks.has([]))
-    invariant empty_stacks == 0 or stacks.has([])
-
-    if stack.is_empty() {
-      if empty_stacks > size { continue }
-      empty_stacks += 1
-    }
-
-    stacks.push(stack)
-    kept.push(at)
-  }
-
-  proof empty_stack_leaves_slack(bay.height, stacks)
+  (narrow, kept) = narrowing.without_spare_stacks(bay, arrivals: 1)
+  proof ideal.equivalence_is_mutual(narrow.layout(), bay.layout())
+  proof empty_stack_leaves_slack(bay.height, narrow.stacks)
   proof empty_stack_leaves_slack(bay.height, bay.stacks)
-  proof ideal.dropping_empty_stacks(ideal.layout_of(stacks), bay.layout())
-  (Bay.new(bay.height, stacks) catch _ { panic("an empty stack can take any box") }, kept)
+  (narrow, kept)
 }
 
 // Tries shorter plans first, and plans of one length in the order of their stacks' numbers. That's

@@ -1,9 +1,10 @@
 // Finds the odds under the best advice. The search alternates between chance, which sends any truck
 // of the earliest batch, and choice, which sets aside the boxes above that truck's container. A
 // choice is made before the next truck is drawn, so it can't depend on it.
-import ./bay { Batch, Bay, Spot, Stack, are_alike, batches, empty_stack_is_enough }
+import ./bay { Batch, Bay, Spot, Stack, are_alike, batches }
 import ./bound { parts_per_lift }
 import ./ideal
+import ./narrowing
 import ./odds { Odds }
 
 part proofs/search
@@ -61,8 +62,11 @@ pub fn Search.odds(edit self, bay: Bay) -> Odds {
   spec layout = bay.layout()
   proof ideal.orders_add_up(layout)
   proof ideal.no_boxes_no_lifts(bay.height, layout)
-  if bay.size() == 0 { return Odds.of_empty_bay() }
-  if without_spare_stacks(bay) is some(narrower) {
+  size = bay.size()
+  if size == 0 { return Odds.of_empty_bay() }
+  if bay.stacks.count(stack => stack.is_empty()) > size {
+    (narrower, _) = narrowing.without_spare_stacks(bay, arrivals: 0)
+
     // The spare stacks change neither the orders nor the fewest lifts.
     proof ideal.equivalent_orders(narrower.layout(), layout)
     proof ideal.equivalent_lifts(bay.height, narrower.layout(), layout)
@@ -155,21 +159,6 @@ pub fn Search.best_place(edit self, bay: Bay, spot: Spot) -> Size {
   }
 
   best
-}
-
-// With an empty stack for every container, more of them can't help, and would only slow the search.
-// Returns none if there's none to spare.
-fn without_spare_stacks(bay: Bay) -> Bay? {
-  claim never panics except [prelude.Slice.sum, bay.slack]
-  claim if result is some(narrower) {
-    narrower.height == bay.height and ideal.are_equivalent(narrower.layout(), bay.layout())
-  }
-
-  if bay.stacks.count(stack => stack.is_empty()) <= bay.size() { return none }
-  var stacks = bay.stacks.filter(stack => not stack.is_empty())
-  stacks.grow_by(bay.size(), [])
-  proof empty_stack_is_enough(bay.height, stacks)
-  Bay.new(bay.height, stacks) catch _ { panic("the empty stacks can take any box") }
 }
 
 // The odds of emptying the bay, now that a truck has come for the container at `spot`.

@@ -43,13 +43,7 @@ spec fn stands_for(narrow: Bay, whole: Bay, kept: [Size]) -> Bool {
 
 // These are the stacks that have the `kept` numbers in the whole bay, and its others don't matter.
 spec fn match_up(stacks: [[Container]], whole: Bay, kept: [Size]) -> Bool {
-  kept.size == stacks.size
-    and (every at, number in kept {
-      number < whole.stacks.size and stacks[at] == whole.stacks[number]
-    })
-    and (every at in 0..kept.size {
-      every other in 0..at { kept[other] < kept[at] }
-    })
+  narrowing.are_kept(stacks, whole, kept)
     and ideal.are_interchangeable(ideal.layout_of(stacks), whole.layout())
 }
 

@@ -66,8 +66,8 @@ pub spec fn are_interchangeable(a: [[Batch]], b: [[Batch]]) -> Bool {
 
 pub proof fn dropping_empty_stacks(a: [[Batch]], b: [[Batch]]) {
   require a.filter(stack => stack.size > 0) == b.filter(stack => stack.size > 0)
-  require a.size == b.size or min(a.size, b.size) > box_count(b)
-  claim are_interchangeable(a, b) and box_count(a) == box_count(b)
+  require a.size == b.size or min(a.size, b.size) >= box_count(b)
+  claim are_equivalent(a, b) and box_count(a) == box_count(b)
 
   used = a.filter(stack => stack.size > 0)
   prove box_count(a) == box_count(used)  // An empty stack has no boxes.

@@ -41,7 +41,7 @@ spec fn are_same_dig(a: [[Batch]], b: [[Batch]], from_a: Int, from_b: Int, tier:
     and a[from_a] == b[from_b]
 }
 
-proof fn equivalence_is_mutual(a: [[Batch]], b: [[Batch]]) {
+pub proof fn equivalence_is_mutual(a: [[Batch]], b: [[Batch]]) {
   require are_equivalent(a, b)
   claim are_equivalent(b, a) and box_count(a) == box_count(b)
 
