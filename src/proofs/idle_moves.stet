@@ -59,50 +59,11 @@ pub proof fn still_unbeaten(
   }
 }
 
-// They're equivalent, and stay so when one more box comes.
-pub spec fn are_interchangeable(a: [[Batch]], b: [[Batch]]) -> Bool {
-  are_equivalent(a, b) and (a.size == b.size or min(a.size, b.size) > box_count(a))
-}
-
-pub proof fn dropping_empty_stacks(a: [[Batch]], b: [[Batch]]) {
-  require a.filter(stack => stack.size > 0) == b.filter(stack => stack.size > 0)
-  require a.size == b.size or min(a.size, b.size) >= box_count(b)
-  claim are_equivalent(a, b) and box_count(a) == box_count(b)
-
-  used = a.filter(stack => stack.size > 0)
-  prove box_count(a) == box_count(used)  // An empty stack has no boxes.
-  prove box_count(b) == box_count(used)  // Both have just the boxes in those stacks.
-  prove every stack in a + b { stack.size == 0 or a.count_of(stack) == b.count_of(stack) } by {
-    only_used_count(a, stack)  // A stack in use is there as often without the empty ones.
-    only_used_count(b, stack)  // And the same for the other side.
-  }
-}
-
-proof fn only_used_count(layout: [[Batch]], used: [Batch]) {
-  claim used.size == 0
-    or layout.count_of(used) == layout.filter(stack => stack.size > 0).count_of(used)
-}
-
 pub proof fn interchange_is_mutual(a: [[Batch]], b: [[Batch]]) {
   require are_interchangeable(a, b)
   claim are_interchangeable(b, a)
 
   equivalence_is_mutual(a, b)
-}
-
-proof fn has_same_stack(a: [[Batch]], b: [[Batch]], at: Int) {
-  require are_interchangeable(a, b), 0 <= at < a.size
-  claim b.has(a[at])
-
-  if a[at].size > 0 {
-    // Equivalent layouts have the same stacks in use.
-    prove b.count_of(a[at]) > 0
-  } else if a.size == b.size {
-    same_sums(a, b, stack => min(stack.size, 1))
-    prove a.sum(stack => min(stack.size, 1)) < a.size
-  } else {
-    equivalence_is_mutual(a, b)
-  }
 }
 
 // The stack of `b` that stands for stack `at` of `a`.
@@ -113,17 +74,6 @@ spec fn match_of(a: [[Batch]], b: [[Batch]], at: Int) -> Int {
   proof has_same_stack(a, b, at)
 
   b.find(a[at]) else 0
-}
-
-// The same for stack `to`, apart from the one that stands for `from`.
-spec fn second_match(a: [[Batch]], b: [[Batch]], from: Int, to: Int) -> Int {
-  require are_interchangeable(a, b), has_box_at(a, from, 0), 0 <= to < a.size, to != from
-  claim 0 <= result < b.size and result != match_of(a, b, from) and b[result] == a[to]
-
-  if a[to] != a[from] { return match_of(a, b, to) }
-  others = b.with_item_at(match_of(a, b, from), [])
-  prove others.count_of(a[to]) > 0
-  others.find(a[to]) else 0
 }
 
 pub proof fn same_shift(
@@ -192,7 +142,7 @@ pub proof fn same_plans(
       }
     } by {
       from_b = match_of(a, b, from)
-      to_b = second_match(a, b, from, to)
+      to_b = twin(a, b, from, from_b, to)
       same_shift(a, b, from, from_b, to, to_b)
       same_plans(height, shifted(a, from, to), shifted(b, from_b, to_b), arrival, moves - 1, lifts)
     }

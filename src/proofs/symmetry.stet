@@ -4,12 +4,42 @@ part of ideal
 // They have the same stacks in some order, apart from empty ones beyond a stack for each box.
 pub spec fn are_equivalent(a: [[Batch]], b: [[Batch]]) -> Bool {
   (every stack in a + b { stack.size == 0 or a.count_of(stack) == b.count_of(stack) })
-    and (a.size == b.size or min(a.size, b.size) >= box_count(a))
+    and have_enough_stacks(a, b, box_count(a))
+}
+
+// They're equivalent with a stack to spare, which idle plans need and digging doesn't. An arrival
+// adds a box, and an idle move can take a box that stands alone to an empty stack.
+pub spec fn are_interchangeable(a: [[Batch]], b: [[Batch]]) -> Bool {
+  are_equivalent(a, b) and have_enough_stacks(a, b, box_count(a) + 1)
+}
+
+// They have as many stacks as each other, or each has one for every one of these boxes.
+spec fn have_enough_stacks(a: [[Batch]], b: [[Batch]], boxes: Int) -> Bool {
+  a.size == b.size or min(a.size, b.size) >= boxes
 }
 
 pub proof fn reordering_is_equivalent(a: [[Batch]], b: [[Batch]]) {
   require is_permutation(a, b)
   claim are_equivalent(a, b)
+}
+
+pub proof fn dropping_empty_stacks(a: [[Batch]], b: [[Batch]]) {
+  require a.filter(stack => stack.size > 0) == b.filter(stack => stack.size > 0)
+  require have_enough_stacks(a, b, box_count(b))
+  claim are_equivalent(a, b) and box_count(a) == box_count(b)
+
+  used = a.filter(stack => stack.size > 0)
+  prove box_count(a) == box_count(used)  // An empty stack has no boxes.
+  prove box_count(b) == box_count(used)  // Both have just the boxes in those stacks.
+  prove every stack in a + b { stack.size == 0 or a.count_of(stack) == b.count_of(stack) } by {
+    only_used_count(a, stack)  // A stack in use is there as often without the empty ones.
+    only_used_count(b, stack)  // And the same for the other side.
+  }
+}
+
+proof fn only_used_count(layout: [[Batch]], used: [Batch]) {
+  claim used.size == 0
+    or layout.count_of(used) == layout.filter(stack => stack.size > 0).count_of(used)
 }
 
 proof fn same_sums(a: [[Batch]], b: [[Batch]], f: fn([Batch]) -> Int) {
@@ -84,9 +114,33 @@ proof fn same_orders_beginning(a: [[Batch]], b: [[Batch]], from_a: Int, from_b: 
   )
 }
 
-// The stack of `b` that stands for stack `to` of `a`.
+// Equivalent layouts that are sure to have an empty stack in both or in neither. With a stack for
+// each box, one is empty if there's a stack to spare, or if two boxes share one.
+spec fn agree_on_empty(a: [[Batch]], b: [[Batch]]) -> Bool {
+  are_interchangeable(a, b) or (are_equivalent(a, b) and any stack in a { stack.size > 1 })
+}
+
+proof fn has_same_stack(a: [[Batch]], b: [[Batch]], at: Int) {
+  require agree_on_empty(a, b), 0 <= at < a.size
+  claim b.has(a[at])
+
+  if a[at].size > 0 {
+    // Equivalent layouts have the same stacks in use.
+    prove b.count_of(a[at]) > 0
+  } else if a.size == b.size {
+    same_sums(a, b, stack => min(stack.size, 1))
+    prove a.sum(stack => min(stack.size, 1)) < a.size
+  } else {
+    equivalence_is_mutual(a, b)
+    same_sums(a, b, stack => min(stack.size, 1))
+    prove a.sum(stack => min(stack.size, 1)) < b.size
+  }
+}
+
+// The stack of `b` that stands for stack `to` of `a`, when a box is moved there from `from_a`.
 spec fn twin(a: [[Batch]], b: [[Batch]], from_a: Int, from_b: Int, to: Int) -> Int {
-  require are_same_dig(a, b, from_a, from_b, 1), 0 <= to < a.size, to != from_a
+  require agree_on_empty(a, b), are_same_dig(a, b, from_a, from_b, 0)
+  require 0 <= to < a.size, to != from_a
   claim 0 <= result < b.size and result != from_b and b[result] == a[to]
 
   proof has_twin(a, b, from_a, from_b, to)
@@ -95,19 +149,14 @@ spec fn twin(a: [[Batch]], b: [[Batch]], from_a: Int, from_b: Int, to: Int) -> I
 }
 
 proof fn has_twin(a: [[Batch]], b: [[Batch]], from_a: Int, from_b: Int, to: Int) {
-  require are_same_dig(a, b, from_a, from_b, 1), 0 <= to < a.size, to != from_a
+  require agree_on_empty(a, b), are_same_dig(a, b, from_a, from_b, 0)
+  require 0 <= to < a.size, to != from_a
   claim any at in 0..b.size { at != from_b and b[at] == a[to] }
 
   if a[to].size > 0 {
     prove b.with_item_at(from_b, []).count_of(a[to]) > 0  // A stack in use has a copy in b.
-  } else if a.size == b.size {
-    same_sums(a, b, stack => min(stack.size, 1))
-    prove a.sum(stack => min(stack.size, 1)) < a.size
   } else {
-    equivalence_is_mutual(a, b)
-
-    // With a stack for each box, and two boxes on one of them, another is empty.
-    prove b.sum(stack => min(stack.size, 1)) < box_count(b)
+    has_same_stack(a, b, to)
   }
 }
 
