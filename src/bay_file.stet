@@ -38,22 +38,22 @@ fn lines_of(text: Str) -> List<Str> {
 
 fn is_line_break(char: Char) -> Bool { char is '\n'..='\r' | '\u{85}' | '\u{2028}' | '\u{2029}' }
 
-// A `#` that's joined to a word on a `stack` line may be meant as a label or a part of a name, and
-// taking it for a comment would hide the containers after it.
-fn has_joined_hash(line: Str) -> Bool {
-  line.has('#') and unicode.words(line).first_where(word => word.has('#')) != "#"
+// Whether the line's first `#` stands alone. One that's joined to a word on a `stack` line may be
+// meant as a label or a part of a name, and taking it for a comment would hide the containers after
+// it.
+fn has_lone_hash(line: Str) -> Bool {
+  unicode.words(line).first_where(word => word.has('#')) == "#"
 }
-
-fn words_before_comment(line: Str) -> List<Str> { unicode.words(line.cut('#').0) }
 
 type Draft { height: Height? = none, stacks: List<Stack> = [], names: Set<Text> = Set() }
 
 fn Draft.add_line(edit self, line: Str) {
-  words = words_before_comment(line)
+  (content, comment) = line.cut('#')
+  words = unicode.words(content)
   match words {
     [] => {}
     ["height", ..] => @set_height(words[1..])
-    ["stack", ..] if has_joined_hash(line) => fail Mistake.joined_hash
+    ["stack", ..] if comment is not none and not has_lone_hash(line) => fail Mistake.joined_hash
     ["stack", ..] => @add_stack(words[1..])
     else => fail Mistake.unknown_line
   }
