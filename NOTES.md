@@ -30,7 +30,6 @@ There are none.
 ## Other rules
 The bay:
 - A batch and the height limit are whole numbers from 1 up, and batches may skip numbers.
-- A batch is collected in full before the next begins, and its orders are all equally likely.
 - A bay that some pickup order could jam is refused as too full, even with `--idle`, and even if a
   `--truck` would clear it. The message names a container that might not be dug out.
 - A line of a bay's file ends at any of Unicode's line breaks, such as LF, CR LF or a lone CR.
@@ -55,10 +54,8 @@ The advice:
 - Of two idle plans with the same expected lifts, the better has fewer moves, which may be none, and
   then the milder worst case. After that, at the first move where they differ, it lifts from the
   lower-numbered stack, or else sets down on the lower-numbered one.
-- An arrival's batch is known when it's stacked. If the planner doesn't give it, there's advice for
-  each batch that it could be in.
-- The arrival is stacked before the next truck comes, and then leaves with its batch, even if that's
-  earlier than any in the bay. Stacking it isn't an extra lift.
+- The arrival is stacked before the next truck comes, and its batch is known by then. It leaves with
+  that batch, even if that's earlier than any in the bay. Stacking it isn't an extra lift.
 - Telling an arrival to use another bay is advice, so the exit code is 0.
 - The bay is drawn again, once, if there was a truck or an idle move.
 - Fractions are exact. The decimals beside them are rounded half up, but a chance is never rounded
