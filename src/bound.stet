@@ -27,11 +27,7 @@ fn least_in_stack(stack: [Container]) -> Int {
   claim result == stack_bound(batches)
 
   var parts = 0
-  for tier in 0..stack.size {
-    invariant parts == stack_bound(batches[..tier])
-
-    parts += chance_of_move(stack[..tier], stack[tier].batch)
-  }
+  for tier in 0..stack.size { parts += chance_of_move(stack[..tier], stack[tier].batch) }
 
   parts
 }

@@ -90,8 +90,10 @@ fn narrowed(bay: Bay) -> (Bay, List<Size>) {
 
   (narrow, kept) = narrowing.without_spare_stacks(bay, arrivals: 1)
   proof ideal.equivalence_is_mutual(narrow.layout(), bay.layout())
+
+  // If any stack was dropped, both bays have an empty one, so no arrival can trap a container.
   proof empty_stack_leaves_slack(bay.height, narrow.stacks)
-  proof empty_stack_leaves_slack(bay.height, bay.stacks)
+  proof empty_stack_leaves_slack(bay.height, bay.stacks)  // And the same for the whole bay.
   (narrow, kept)
 }
 

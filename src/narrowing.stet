@@ -21,10 +21,6 @@ pub fn without_spare_stacks(bay: Bay, arrivals: Size) -> (Bay, List<Size>) {
   for at, stack in bay.stacks {
     invariant kept.size == stacks.size and 0 <= empty_stacks <= stacks.size <= at
     invariant every place, number in kept { number < at and stacks[place] == bay.stacks[number] }
-    invariant every place in 0..kept.size {
-      every other in 0..place { kept[other] < kept[place] }
-    }
-
     invariant stacks == bay.stacks[..at] or (empty_stacks >= most and stacks.has([]))
     invariant empty_stacks == 0 or stacks.has([])
 

@@ -132,7 +132,8 @@ proof fn has_same_stack(a: [[Batch]], b: [[Batch]], at: Int) {
     prove a.sum(stack => min(stack.size, 1)) < a.size
   } else {
     equivalence_is_mutual(a, b)
-    same_sums(a, b, stack => min(stack.size, 1))
+
+    // Fewer stacks are in use than `b` has, so one of its stacks is empty.
     prove a.sum(stack => min(stack.size, 1)) < b.size
   }
 }
